@@ -1,0 +1,112 @@
+// Works out where an address leads, as a browser would if the folder were the top of a website.
+import system
+
+// A place in the folder, which may or may not exist. `name` is empty if the address ends in a
+// slash.
+pub data Place { folders: List<Text>, name: Text }
+
+pub type Destination =
+  | inside(Place)
+  | above_top      // it climbs out of the folder with ..
+  | this_computer  // a file: address, a Windows path or localhost
+  | elsewhere      // another site, a mail address and so on
+
+pub fn Place.of_file(path: Str) -> Place {
+  (folders, some(name)) = path.cut_last('/') else return Place { folders: [], name: path }
+  Place { folders: folders.split('/').map(each => copy each), name }
+}
+
+// Servers take a//b for a/b, so an empty name is left out.
+pub fn Place.path(self) -> Text {
+  var path = ""
+  for folder in @folders {
+    if not folder.is_empty() { path.add("{folder}/") }
+  }
+
+  path + @name
+}
+
+// Resolves `address` from `base`, which is where the file that contains it is.
+pub fn resolve(base: Destination, address: Str) -> Destination {
+  // Browsers take a backslash for a slash.
+  written = without_spacing(address)
+  path = written.cut('#').0.cut('?').0.replace("\\", "/")
+
+  if written.starts_with(`\\`) { return :this_computer }
+  if split_scheme(path) is some((scheme, rest)) {
+    is_drive = scheme.size == 1
+    if is_drive or scheme.equals_no_case_ascii("file") { return :this_computer }
+    return on_another_host(rest)
+  }
+
+  if path.starts_with("//") { return on_another_host(path) }
+  :inside(place) = base else return base
+  if path.is_empty() { return base }
+  if path.strip_prefix("/") is some(from_top) { return follow([], from_top) }
+  follow(place.folders, path)
+}
+
+// Returns what follows the #, as it's written.
+pub fn fragment(address: Str) -> Text { copy (without_spacing(address).cut('#').1 else "") }
+
+// Decodes each %XX. As in a browser, any other % stands for itself.
+pub fn percent_decoded(text: Str) -> Text {
+  var bytes = List<u8>(), at = 0
+  while at < text.size {
+    if text[at] == '%' and text.bytes.slice(at, at + 3)?.percent_decode() is some([byte]) {
+      bytes.push(byte)
+      at += 3
+    } else {
+      bytes.push(text[at])
+      at += 1
+    }
+  }
+
+  system.decode_file_name(bytes)
+}
+
+const spacing = ascii_set_where(c => c <= ' ')
+const scheme_bytes = ascii_set_where(c => c is 'a'..='z' | 'A'..='Z' | '0'..='9' | '+' | '-' | '.')
+
+// Browsers ignore spaces around an address, and tabs and line breaks anywhere in it.
+fn without_spacing(address: Str) -> Text {
+  address.trim_chars(spacing).replace("\t", "").replace("\n", "").replace("\r", "")
+}
+
+fn split_scheme(address: Str) -> (Str, Str)? {
+  (scheme, rest) = address.cut(':')
+  first = try scheme.get(0)
+  if not first.is_letter() or scheme.skip(0, scheme_bytes) < scheme.size { return none }
+  (scheme, try rest)
+}
+
+// `rest` is what follows the scheme.
+fn on_another_host(rest: Str) -> Destination {
+  after_slashes = rest.strip_prefix("//") else return :elsewhere
+  (before_at, after_at) = after_slashes.cut('/').0.cut_last('@')
+  host_and_port = (after_at else before_at).lower_ascii()
+  host = host_and_port.cut(':').0
+  is_loopback = host == "localhost"
+    or host.ends_with(".localhost")
+    or host == "0.0.0.0"
+    or (host.starts_with("127.") and host.bytes.all(c => c.is_digit() or c == '.'))
+    or host_and_port.starts_with("[::1]")
+  if is_loopback { :this_computer } else { :elsewhere }
+}
+
+// Follows a relative path from the folder `start`.
+fn follow(start: [Text], path: Str) -> Destination {
+  var folders = copy start, name = ""
+  steps = path.split('/').list()
+  for at, step in steps {
+    // An escaped slash doesn't separate names, so it stays escaped.
+    decoded = percent_decoded(step).replace("/", "%2F")
+    if decoded == ".." {
+      _ = folders.pop() else return :above_top
+    } else if decoded != "." {
+      if at == steps.size - 1 { name = decoded } else { folders.push(decoded) }
+    }
+  }
+
+  :inside(Place { folders, name })
+}
