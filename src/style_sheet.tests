@@ -1,0 +1,57 @@
+fn addresses(css: Str) -> List<Text> { references(css).map(found => copy found.address) }
+
+test "url() is found however it's quoted" {
+  written = each(`url(a.png)`, `URL( a.png )`, `url("a.png")`, `url( 'a.png' )`)
+  expect addresses("p \{background:{written}}") == ["a.png"]
+}
+
+test "@import takes a string or a url()" {
+  expect addresses(`@import"a.css"; @IMPORT /* b */ 'b.css' print; @import url(c.css);`)
+    == ["a.css", "b.css", "c.css"]
+}
+
+test "image-set() takes strings, but its types and a font's formats aren't addresses" {
+  expect addresses(`-webkit-image-set("a.avif" type("image/avif"), url(b.png) 2x, "c.png") "d"`)
+    == ["a.avif", "b.png", "c.png"]
+  expect addresses(`src: local("Sans"), url(a.woff2) format("woff2")`) == ["a.woff2"]
+}
+
+test "comments, strings and other functions hold no addresses" {
+  expect addresses(`/* url(a) */ content: "url(b) \" url(c)"; x: curl(d) /*/ url(e)`) == []
+  expect addresses(`fill: url(#shadow); background: url()`) == []
+}
+
+test "what looks like a comment or a bracket can be part of an address" {
+  expect addresses(`url(a/*b.png) url("c (1).png")`) == ["a/*b.png", "c (1).png"]
+}
+
+test "escapes are decoded" {
+  expect addresses(`url(a\ \(1\).png) url("caf\e9 .png") url(\110000)`)
+    == ["a (1).png", "café.png", "\u{fffd}"]
+  expect addresses("url('a\\\r\nb.png')") == ["ab.png"]
+  expect addresses(`.it\'s { background: url(a.png) }`) == ["a.png"]
+}
+
+test "a string that isn't closed doesn't hide the next line" {
+  expect addresses("content: 'oops\nbackground: url(a.png)") == ["a.png"]
+}
+
+test "each address has its line" {
+  expect references("url(a)\r\n/*\n*/ url(b)\n\nurl(c)", 10).map(found => found.line)
+    == [10, 12, 14]
+}
+
+type Piece = syntax(u8) | other(Text)
+
+test "any text can be scanned" (pieces: List<Piece>) {
+  syntax = ["url(", ")", "\"", "'", "\\", "/*", "*/", "\n", "@import", "e9", "image-set("]
+  var css = ""
+  for piece in pieces {
+    css.add(match piece {
+      :syntax(choice) => syntax[Int(choice) % syntax.size]
+      :other(text) => text[..]
+    })
+  }
+
+  for found in references(css) { expect 1 <= found.line <= css.count("\n") + 1 }
+}
