@@ -1,0 +1,134 @@
+// Finds the addresses and the anchors in HTML.
+import html
+import ./address
+import ./reference { Reference, Way }
+import ./style_sheet
+
+pub data Page {
+  references: List<Reference> = [],
+  anchors: Set<Text> = Set(),
+  base: Text? = none,  // the address in its first <base href>
+}
+
+pub fn scan(text: Str) -> Page {
+  var page = Page {}, tokens = html.tokenizer(text), line = 1
+
+  // The text of a <style> may come in several tokens, so it's gathered until the element ends.
+  var style: Text? = none, style_line = 1
+  loop {
+    start = tokens.position
+    token = tokens.next() else break
+    next_line = line + text.bytes[start..tokens.position].count(byte => byte == '\n')
+    match token {
+      :start(tag) => {
+        page.add_tag(tag, line)
+
+        // In SVG, <style/> is a whole element.
+        if tag.name == "style" and not (tag.foreign and tag.is_self_closing) {
+          (style, style_line) = ("", next_line)
+        }
+      }
+      :text(part) => if edit style is some(css) { css.add(part) }
+      :end(_) => page.add_style(style.take(), style_line)
+      :comment(_) => {}
+    }
+
+    line = next_line
+  }
+
+  page.add_style(style, style_line)
+  page
+}
+
+// Whether a browser finds somewhere to go for what follows an address's #.
+pub fn Page.has_anchor(self, fragment: Str) -> Bool {
+  // What follows :~: is text to search for.
+  name = fragment.cut_text(":~:").0
+  decoded = address.percent_decoded(name)
+  name.is_empty()
+    or decoded.equals_no_case_ascii("top")
+    or @anchors.has(name)
+    or @anchors.has(decoded)
+}
+
+// Returns none if the attribute doesn't hold a single address.
+table way_of(tag: Str, attribute: Str) -> Way? {
+  "a" or "area"                             | "href" or "xlink:href" => :click
+  "form"                                    | "action"               => :click
+  "button" or "input"                       | "formaction"           => :click
+  "iframe" or "frame" or "embed"            | "src"                  => :automatic
+  "object"                                  | "data"                 => :automatic
+  "link" or "use" or "image" or "script"    | "href" or "xlink:href" => :resource
+  "img" or "script" or "input"              | "src"                  => :resource
+  "video" or "audio" or "source" or "track" | "src"                  => :resource
+  "video"                                   | "poster"               => :resource
+  "body" or "table" or "td" or "th"         | "background"           => :resource
+  _                                         | _                      => none
+}
+
+fn Page.add_tag(edit self, tag: html.Tag, line: Int) {
+  for (name, value) in tag.attributes {
+    if name == "id" or (name == "name" and tag.name == "a") {
+      @anchors.add(value)
+    } else if name == "style" {
+      @add_style(value, line)
+    } else if name is "srcset" | "imagesrcset" {
+      for each_address in srcset_addresses(value) { @add(each_address, :resource, line) }
+    } else if way_of(tag.name, name) is some(way) {
+      @add(value, way, line)
+    }
+  }
+
+  if tag.name == "base" and @base is none { @base = tag.get("href") }
+  if tag.name == "meta" { @add_meta(tag, line) }
+}
+
+fn Page.add_meta(edit self, tag: html.Tag, line: Int) {
+  content = tag.get("content") else return
+  if tag.get("http-equiv") is some(header) and header.equals_no_case_ascii("refresh") {
+    if refresh_address(content) is some(target) { @add(target, :automatic, line) }
+  } else if (tag.get("property") else tag.get("name")) is some("og:image" | "twitter:image") {
+    @add(content, :resource, line)
+  }
+}
+
+fn Page.add(edit self, written: Str, way: Way, line: Int) {
+  @references.push(Reference { address: written, way, line })
+}
+
+fn Page.add_style(edit self, style: Str?, line: Int) {
+  if style is some(css) { @references.append(style_sheet.references(css, line)) }
+}
+
+const separators = ascii_set(" \t\n\r\x0c,")
+const spaces = ascii_set(" \t\n\r\x0c")
+
+// Reads a list such as "a.png 1x, b.png 2x". An address may have commas inside it.
+fn srcset_addresses(srcset: Str) -> List<Text> {
+  var addresses = List<Text>(), at = srcset.skip(0, separators)
+  while at < srcset.size {
+    rest = srcset[at..]
+    written = rest[..(rest.find_in(spaces) else rest.size)]
+    addresses.push(written.trim_chars(","))
+    at += written.size
+    if not written.ends_with(",") { at += srcset.bytes[at..].find_or_end(',') }
+    at = srcset.skip(at, separators)
+  }
+
+  addresses
+}
+
+const delay_bytes = ascii_set("0123456789.")
+
+// Reads a redirect such as "5; url='next.html'". Returns none if it only reloads the page.
+fn refresh_address(content: Str) -> Str? {
+  trimmed = content.trim()
+  var rest = trimmed[trimmed.skip(0, delay_bytes)..].trim().trim_prefix(";").trim_prefix(",").trim()
+  if rest.cut('=') is (key, some(value)) and key.trim().equals_no_case_ascii("url") {
+    rest = value.trim()
+  }
+
+  if rest.strip_prefix("'") is some(quoted) { return quoted.cut('\'').0 }
+  if rest.strip_prefix("\"") is some(quoted) { return quoted.cut('"').0 }
+  if rest.is_empty() { none } else { rest }
+}

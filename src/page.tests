@@ -1,0 +1,56 @@
+fn found(text: Str) -> List<Text> {
+  scan(text).references.map(each => "{each.way.label} {each.address}")
+}
+
+test "links are clicks, frames open by themselves, and the rest is loaded" {
+  expect found(`<A HREF=a><area href='b'><form action="c"><iframe src=d></iframe><object data=e>`)
+    == ["click a", "click b", "click c", "opens d", "opens e"]
+  expect found(`<link href=a><img src=b><video src=c poster=d><svg><use xlink:href=e /></svg>`)
+    == ["loads a", "loads b", "loads c", "loads d", "loads e"]
+  expect found(`<meta property="og:image" content="a"><meta name="author" content="b">`)
+    == ["loads a"]
+}
+
+test "comments, scripts and text hold no links" {
+  expect found(`<!-- <a href=a> --><script>"<a href=b>"</script><textarea><a href=c></textarea>`)
+    == []
+  expect found(`<p href=a>url(b)</p><noscript><img src=c></noscript>`) == ["loads c"]
+}
+
+expect found(`<a href="Q&amp;A.html?a=1&copy=2">`) == ["click Q&A.html?a=1&copy=2"]
+
+test "each address of a srcset is found" {
+  expect found(`<img srcset=" a.png 1x,b,c.png 2x , d.png, e.png">`)
+    == ["loads a.png", "loads b,c.png", "loads d.png", "loads e.png"]
+}
+
+test "a redirect is found" {
+  content = each("0;url=a.html", "1.5 ; URL = 'a.html'", "0, a.html")
+  expect found(`<meta http-equiv=Refresh content="` + content + `">`) == ["opens a.html"]
+  expect found(`<meta http-equiv=refresh content=30>`) == []
+}
+
+test "styles in the page are read" {
+  expect found(`<style>@import "a";</style><p style="background: url(&quot;b&quot;)"><style>url(c)`)
+    == ["loads a", "loads b", "loads c"]
+  expect found(`<svg><style/>url(a)</svg>`) == []
+}
+
+test "each address has the line of its tag, or its own line in a style" {
+  text = "<a href=a>\r\n<!--\n--><img\nsrc=b>\n<style\n>\nurl(c)</style><a href=d>"
+  expect scan(text).references.map(each => each.line) == [1, 3, 7, 7]
+}
+
+expect scan(`<base target=_top><base href=a/><base href=b/>`).base == "a/"
+
+test "an anchor is an id or a link's name, with the same capitals" {
+  page = scan(`<h1 id=Team><a name=old><input name=email><p id="café"><p id="a%20b">`)
+  expect page.has_anchor(each("Team", "old", "caf%C3%A9", "a%20b", "", "Top", ":~:text=hello"))
+  expect not page.has_anchor(each("team", "email", "gone:~:text=hello"))
+}
+
+test "any text can be scanned" (text: Str) {
+  _ = scan(text)
+  _ = srcset_addresses(text)
+  _ = refresh_address(text)
+}
