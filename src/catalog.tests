@@ -1,0 +1,36 @@
+fn locate(paths: List<Text>, written: Str) -> Target {
+  Catalog.of(paths).locate(address.resolve(:inside(Place.of_file("index.html")), written))
+}
+
+test "capitals matter in a file's name, its extension and its folders" {
+  expect locate(["img/logo.png"], "img/logo.png") == :exact(0)
+  written = each("img/Logo.png", "img/logo.PNG", "IMG/logo.png", "img/%4Cogo.png")
+  expect locate(["img/logo.png"], written) == :other_capitals(0)
+}
+
+test "so do capitals beyond ASCII, and how an accent is encoded" {
+  expect locate(["café.html"], each("CAFÉ.html", "cafe\u{301}.html")) == :other_capitals(0)
+  expect locate(["café.html"], "cafe.html") == :missing("cafe.html")
+}
+
+test "of two files that differ only in capitals, a link gets the one that it names" {
+  expect locate(["A.png", "a.png"], "A.png") == :exact(0)
+  expect locate(["A.png", "a.png"], "a.png") == :exact(1)
+}
+
+test "a folder's address leads to its index page" {
+  expect locate(["docs/index.htm", "docs/index.html"], each("docs", "docs/", "docs/.")) == :exact(1)
+  expect locate(["docs/Index.html", "docs/index.htm"], "docs/") == :exact(1)
+  expect locate(["docs/Index.html"], each("docs", "docs/")) == :other_capitals(0)
+  expect locate(["docs/a.html"], "docs/") == :missing("docs/index.html")
+}
+
+test "a file isn't a folder, and no extension is guessed" {
+  expect locate(["a.html"], each("a.html/", "a")) is :missing(_)
+}
+
+test "an address that leaves the folder matches no file" {
+  expect locate(["a.html"], "../a.html") == :above_top
+  expect locate(["a.html"], "file:///a.html") == :this_computer
+  expect locate(["a.html"], "https://example.org/a.html") == :elsewhere
+}
