@@ -6,6 +6,7 @@
   on the laptop, so that nobody takes it for a leftover.
 - **Does `<base href>` count?** The spec resolves addresses from the file that contains them. We
   resolve a page's `<base>` from the page, and its other addresses from that, as a browser does.
+  A base on another host is taken for the host that will serve this folder.
 
 ## Rules that must always hold
 1. An address is resolved from the file that contains it, so a style sheet's pictures are looked for

@@ -26,7 +26,19 @@ pub fn Place.path(self) -> Text {
   path + @name
 }
 
-// Resolves `address` from `base`, which is where the file that contains it is.
+// Where a file's addresses are resolved from: the file itself, unless it has a <base href>.
+pub fn base_of(path: Str, base_href: Str?) -> Destination {
+  file = Destination.inside(Place.of_file(path))
+  written = base_href else return file
+  base = resolve(file, written)
+  if base is not :elsewhere { return base }
+
+  // Another host is taken for the one that will serve this folder, or no link would be checked.
+  host_and_path = written.cut_text("//").1 else return file
+  resolve(file, "/" + (host_and_path.cut('/').1 else ""))
+}
+
+// Resolves `address` from `base`, which is that of the file that contains it.
 pub fn resolve(base: Destination, address: Str) -> Destination {
   // Browsers take a backslash for a slash.
   written = without_spacing(address)

@@ -1,8 +1,6 @@
 import url
 
-fn from_file(file: Str, address: Str) -> Destination {
-  resolve(:inside(Place.of_file(file)), address)
-}
+fn from_file(file: Str, address: Str) -> Destination { resolve(base_of(file, none), address) }
 
 fn path_from(file: Str, address: Str) -> Text? {
   :inside(place) = from_file(file, address) else return none
@@ -58,6 +56,12 @@ test "other sites and schemes are elsewhere" {
     "javascript:void(0)",
   )
   expect from_file("a.html", address) is :elsewhere
+}
+
+test "a base is resolved from its page, and one on another host is taken to be this site" {
+  base = each("../c/", "/c/other.html", "https://client.example/c/")
+  expect resolve(base_of("a/b.html", base), "d.png") == :inside(Place.of_file("c/d.png"))
+  expect resolve(base_of("a.html", "file:///Users/ann/"), each("b.png", "/b.png")) is :this_computer
 }
 
 expect fragment("a.html?b#c#d ") == "c#d" and fragment("a.html") == ""

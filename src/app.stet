@@ -1,7 +1,7 @@
 // What the user is looking at. This module knows nothing about the screen.
-import ./folder { Source }
+import ./site { Site }
 
-// The files are frozen because the event loop copies the App for each key.
-pub type App { pub readonly files: Frozen<List<Source>>, pub selected: Size = 0 }
+// The site is frozen because the event loop copies the App for each key.
+pub type App { pub readonly site: Frozen<Site>, pub selected: Size = 0 }
 
-pub fn App.new(take files: List<Source>) -> App { App { files: Frozen.of(files) } }
+pub fn App.new(take site: Site) -> App { App { site: Frozen.of(site) } }

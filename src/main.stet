@@ -8,6 +8,7 @@ import terminal
 import extra/term_ui as ui
 import ./app { App }
 import ./folder
+import ./site { Site }
 import ./view
 
 // Browses the website in FOLDER, and shows its broken links and unreachable files.
@@ -34,7 +35,7 @@ fn run_on_screen(edit app: App) -> ui.Ending {
 fn main() -> u8 {
   options = cli.read<Options>("handover") catch e { return cli.report(e) }
   sources = folder.read_all(options.folder.path()) catch e { return io.report(1, "handover: {e}") }
-  var app = App.new(sources)
+  var app = App.new(Site.of(sources))
   ending = run_on_screen(edit app) catch e {
     return io.report(1, "handover: can't use the terminal: {e}")
   }

@@ -5,13 +5,20 @@ import ./app { App }
 const file_columns = [
   ui.TableColumn { title: "File" },
   ui.TableColumn { title: "Kind", width: :fixed(11) },
+  ui.TableColumn { title: "In", width: :fixed(5), align: :right },
+  ui.TableColumn { title: "Out", width: :fixed(5), align: :right },
 ]
 
 // This runs again after every key, so change the state only inside a handler.
 pub fn show(edit app: App) {
-  files = app.files.value
+  files = app.site.files
   selected = ui.table_list("files", file_columns, files.size, app.selected, (row, column) => {
-    ui.label(if column == 0 { files[row].path[..] } else { files[row].kind.label })
+    match column {
+      0 => ui.label(files[row].path)
+      1 => ui.label(files[row].kind.label)
+      2 => ui.label("{files[row].links_in.size}", align: :right)
+      else => ui.label("{files[row].links_out.size}", align: :right)
+    }
   })
 
   app.selected = selected

@@ -1,0 +1,61 @@
+import ./samples
+
+fn site_of(files: [(Str, Str)]) -> Site { Site.of(samples.sources(files)) }
+
+fn Site.targets(self) -> List<Target> { @links.map(link => copy link.target) }
+
+test "a style sheet's addresses are resolved from it, and not from the page that uses it" {
+  site = site_of([
+    ("index.html", "<link href=css/a.css><style>p \{ background: url(b.png) }</style>"),
+    ("css/a.css", "url(b.png) url(c.png)"),
+    ("css/b.png", ""),
+    ("c.png", ""),
+  ])
+  expect site.targets() == [:exact(1), :missing("b.png"), :exact(2), :missing("css/c.png")]
+}
+
+test "a page's base applies to all of its addresses, and to no other file's" {
+  site =
+    site_of([("a/index.html", "<link href=b.css><base href=../c/>"), ("c/b.css", "url(../a/)")])
+  expect site.targets() == [:exact(1), :exact(0)]
+}
+
+test "links in come from other files, and links out are all that a file has" {
+  site = site_of([
+    ("a.html", "<a href=#top><a href=b.html><a href=B.html><a href=mailto:ann>"),
+    ("b.html", ""),
+  ])
+  expect site.files[0].links_out == [0, 1, 2, 3] and site.files[0].links_in == []
+  expect site.files[1].links_out == [] and site.files[1].links_in == [1, 2]
+}
+
+test "an anchor is looked for in the page that the link leads to, even with the wrong capitals" {
+  site = site_of([
+    (
+      "a.html",
+      "<a id=x href=#x><a href=b.html#x><a href=b.html#y><a href=B.html#x><a href=c.pdf#x>",
+    ),
+    ("b.html", "<p id=y>"),
+    ("c.pdf", ""),
+  ])
+  expect site.links.map(link => link.lacks_anchor) == [false, true, false, true, false]
+}
+
+test "a page that couldn't be read isn't said to lack an anchor" {
+  unread = Source { path: "b.html", kind: :page, why_unread: "access is denied" }
+  site = Site.of(samples.sources([("a.html", "<a href=b.html#x>")]) + [unread])
+  expect site.targets() == [:exact(1)] and not site.links[0].lacks_anchor
+}
+
+test "a page that isn't UTF-8 is read" {
+  latin_1 = concat(["<a href=caf", [0xe9], ".html>"])
+  utf_16 = concat([
+    [0xff, 0xfe],
+    "<a href=caf".bytes.flat_map(c => [c, 0]),
+    [0xe9, 0],
+    ".html>".bytes.flat_map(c => [c, 0]),
+  ])
+  for contents in [latin_1, utf_16] {
+    expect Site.of([Source { path: "café.html", kind: :page, contents }]).targets() == [:exact(0)]
+  }
+}
