@@ -12,9 +12,12 @@ import ./site { Site }
 import ./view
 
 // Browses the website in FOLDER, and shows its broken links and unreachable files.
-data Options { folder: cli.File }
+data Options {
+  folder: cli.File,
+  home: Text = "/",  // the home page's address in FOLDER, if it isn't index.html
+}
 
-Options is cli.Cli { folder as "FOLDER" }
+Options is cli.Cli { folder as "FOLDER", home as "--home PAGE" }
 
 // How long the program has to finish after a signal such as SIGTERM.
 const time_to_stop = 5s
@@ -35,7 +38,7 @@ fn run_on_screen(edit app: App) -> ui.Ending {
 fn main() -> u8 {
   options = cli.read<Options>("handover") catch e { return cli.report(e) }
   sources = folder.read_all(options.folder.path()) catch e { return io.report(1, "handover: {e}") }
-  var app = App.new(Site.of(sources))
+  var app = App.new(Site.of(sources, options.home))
   ending = run_on_screen(edit app) catch e {
     return io.report(1, "handover: can't use the terminal: {e}")
   }

@@ -59,3 +59,43 @@ test "a page that isn't UTF-8 is read" {
     expect Site.of([Source { path: "café.html", kind: :page, contents }]).targets() == [:exact(0)]
   }
 }
+
+fn Site.clicks(self) -> List<Size?> { List.filled_by(@files.size, file => @trails.clicks_to(file)) }
+
+test "pages that link only to each other are unreachable, and so is what they load" {
+  site = site_of([
+    ("index.html", ""),
+    ("a.html", "<a href=b.html><a href=/><img src=c.png>"),
+    ("b.html", "<a href=a.html>"),
+    ("c.png", ""),
+  ])
+  expect site.clicks() == [0, none, none, none]
+}
+
+test "only a click counts as one, and naming a page in a <link> doesn't lead to it" {
+  site = site_of([
+    ("index.html", "<iframe src=a.html></iframe><link rel=canonical href=d.html>"),
+    ("a.html", "<a href=b.html#gone>"),
+    ("b.html", "<img src=c.png>"),
+    ("c.png", ""),
+    ("d.html", ""),
+  ])
+  expect site.clicks() == [0, 0, 1, 1, none]
+}
+
+test "a link with the wrong capitals leads somewhere only on a laptop" {
+  site = site_of([("index.html", "<a href=A.html>"), ("a.html", "")])
+  expect site.clicks() == [0, none] and site.laptop_trails.clicks_to(1) == 1
+}
+
+test "so does a home page with the wrong capitals" {
+  site = site_of([("Index.html", "")])
+  expect site.home == :other_capitals(0)
+  expect site.clicks() == [none] and site.laptop_trails.clicks_to(0) == 0
+}
+
+test "another page can be the home page" {
+  sources = samples.sources([("index.html", ""), ("en/start.html", "")])
+  expect Site.of(sources, home: "en/start.html").clicks() == [none, 0]
+  expect Site.of(sources, home: "gone.html").clicks() == [none, none]
+}

@@ -7,6 +7,7 @@ const file_columns = [
   ui.TableColumn { title: "Kind", width: :fixed(11) },
   ui.TableColumn { title: "In", width: :fixed(5), align: :right },
   ui.TableColumn { title: "Out", width: :fixed(5), align: :right },
+  ui.TableColumn { title: "Clicks", width: :fixed(6), align: :right },
 ]
 
 // This runs again after every key, so change the state only inside a handler.
@@ -17,7 +18,11 @@ pub fn show(edit app: App) {
       0 => ui.label(files[row].path)
       1 => ui.label(files[row].kind.label)
       2 => ui.label("{files[row].links_in.size}", align: :right)
-      else => ui.label("{files[row].links_out.size}", align: :right)
+      3 => ui.label("{files[row].links_out.size}", align: :right)
+      else => {
+        clicks = app.site.trails.clicks_to(row)
+        ui.label(if clicks is some(count) { "{count}" } else { "-" }, align: :right)
+      }
     }
   })
 
