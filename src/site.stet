@@ -26,9 +26,20 @@ pub type Site {
   // The trails on a computer that ignores capitals.
   pub readonly laptop_trails: Trails,
 }
+  claim lists_links_out(@files, @links)
   claim @trails.file_count() == @files.size
   claim @trails.home == if @home is :exact(file) { some(file) } else { none }
   claim are_working_links(@trails.hops, @files, @links)
+
+// Each file has all of its own links, and no others.
+spec fn lists_links_out(files: [File], links: [Link]) -> Bool {
+  (every at, link in links {
+    link.from < files.size and files[link.from].links_out.has(at)
+  })
+    and every number, file in files {
+      every at in file.links_out { at < links.size and links[at].from == number }
+    }
+}
 
 // Trails are made of all the links that work on a server, and of nothing else.
 spec fn are_working_links(hops: [Hop], files: [File], links: [Link]) -> Bool {
@@ -92,6 +103,8 @@ fn find_links(sources: [Source], names: Catalog) -> List<Link> {
 fn has_known_anchors(source: Source) -> Bool { source.kind is :page and source.why_unread is none }
 
 fn list_files(sources: [Source], links: [Link]) -> List<File> {
+  claim lists_links_out(result, links)
+
   var files = sources.map(source => File {
     path: source.path,
     kind: source.kind,
@@ -99,6 +112,8 @@ fn list_files(sources: [Source], links: [Link]) -> List<File> {
   })
 
   for at, link in links {
+    invariant lists_links_out(files, links[..at])
+
     files[link.from].links_out.push(at)
     if link.target.file() is some(to) and to != link.from { files[to].links_in.push(at) }
   }
