@@ -1,7 +1,32 @@
 // What the user is looking at. This module knows nothing about the screen.
+import ./filter { Filter }
 import ./site { Site }
 
-// The site is frozen because the event loop copies the App for each key.
-pub type App { pub readonly site: Frozen<Site>, pub selected: Size = 0 }
+// The large parts are frozen because the event loop copies the App for each key.
+pub type App {
+  pub readonly folder_name: Text,
+  pub readonly site: Frozen<Site>,
+  picked: Frozen<List<List<Size>>>,  // the files of each filter
+  pub readonly filter: Filter = :everything,
+  pub row: Size = 0,
+}
 
-pub fn App.new(take site: Site) -> App { App { site: Frozen.of(site) } }
+pub fn App.new(folder_name: Str, take site: Site) -> App {
+  picked = Filter.all.map(filter => filter.files(site))
+  App { folder_name, site: Frozen.of(site), picked: Frozen.of(picked) }
+}
+
+pub fn App.count(self, filter: Filter) -> Size { @picked.value[Int(filter)].size }
+
+pub fn App.listed(self) -> [Size] { @picked.value[Int(@filter)] }
+
+pub fn App.selected_file(self) -> Size? { @listed().get(@row) }
+
+// The selection stays on its file if the new filter has it.
+pub fn App.choose_filter(edit self, filter: Filter) {
+  selected = @selected_file()
+  @filter = filter
+  @select(selected)
+}
+
+fn App.select(edit self, file: Size?) { @row = @listed().find_where(each => each == file) else 0 }

@@ -38,7 +38,7 @@ fn run_on_screen(edit app: App) -> ui.Ending {
 fn main() -> u8 {
   options = cli.read<Options>("handover") catch e { return cli.report(e) }
   sources = folder.read_all(options.folder.path()) catch e { return io.report(1, "handover: {e}") }
-  var app = App.new(Site.of(sources, options.home))
+  var app = App.new(options.folder.text(), Site.of(sources, options.home))
   ending = run_on_screen(edit app) catch e {
     return io.report(1, "handover: can't use the terminal: {e}")
   }

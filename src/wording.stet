@@ -1,0 +1,46 @@
+// The sentences that explain a site's problems.
+import ./address
+import ./site { Link, Site }
+
+// Where a link leads, or what's wrong with it.
+pub fn outcome(site: Site, link: Link) -> Text {
+  destination = match link.target {
+    :exact(file) => copy site.files[file].path
+    :other_capitals(file) => "capitals differ from {site.files[file].path}"
+    :missing(path) => "missing: {path}"
+    :above_top => "climbs out of the folder"
+    :this_computer => "only works on the author's computer"
+    :elsewhere => "outside the site, not checked"
+  }
+
+  if not link.lacks_anchor { return destination }
+  anchor = "no #{address.fragment(link.reference.address)}"
+  if link.target is :exact(_) { "{anchor} in {destination}" } else { "{destination}, and {anchor}" }
+}
+
+pub fn broken_link(site: Site, link: Link) -> Text {
+  "Line {link.reference.line}: {link.reference.address} → {outcome(site, link)}"
+}
+
+pub fn unreachable(site: Site, file: Size) -> Str {
+  if site.laptop_trails.clicks_to(file) is not none {
+    "Unreachable on a server: the way here only works if capitals are ignored."
+  } else if site.files[file].links_in.is_empty() {
+    "Unreachable: no page or style sheet links here."
+  } else {
+    "Unreachable: there are links here, but none on a trail from the home page."
+  }
+}
+
+pub fn unread(site: Site, file: Size) -> Text? { "Not read: {try site.files[file].why_unread}." }
+
+// Returns none if there's a home page.
+pub fn home_warning(site: Site) -> Text? {
+  match site.home {
+    :exact(_) => none
+    :other_capitals(file) =>
+      "No home page on a server: {site.files[file].path} has the wrong capitals."
+    :missing(path) => "No home page: {path} is missing. Name another with --home."
+    :above_top | :this_computer | :elsewhere => "No home page: --home has to be in the folder."
+  }
+}
