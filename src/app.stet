@@ -1,6 +1,7 @@
 // What the user is looking at. This module knows nothing about the screen.
 import ./filter { Filter }
 import ./site { Site }
+import ./visit { Visit }
 
 // The large parts are frozen because the event loop copies the App for each key.
 pub type App {
@@ -9,6 +10,7 @@ pub type App {
   picked: Frozen<List<List<Size>>>,  // the files of each filter
   pub readonly filter: Filter = :everything,
   pub row: Size = 0,
+  pub visits: List<Visit> = [],  // the files that were opened, of which the last is on the screen
 }
 
 pub fn App.new(folder_name: Str, take site: Site) -> App {
@@ -30,3 +32,9 @@ pub fn App.choose_filter(edit self, filter: Filter) {
 }
 
 fn App.select(edit self, file: Size?) { @row = @listed().find_where(each => each == file) else 0 }
+
+pub fn App.open(edit self, file: Size) {
+  if @visits.last()?.file != file { @visits.push(Visit.new(@site, file)) }
+}
+
+pub fn App.go_back(edit self) { _ = @visits.pop() }

@@ -1,25 +1,41 @@
 // What the screen shows, and what each key does.
-import unicode
 import extra/term_ui as ui
-import extra/tui { Run, Style }
+import extra/tui { Run }
 import ./app { App }
+import ./file_view
 import ./filter { Filter, is_broken }
+import ./look { broken, muted, path_label, strong, warning }
 import ./site { Site }
 import ./wording
-
-const strong = Style { bold: true }
-const muted = Style { dim: true }
-const broken = Style { color: :red }
-const warning = Style { color: :yellow }
 
 // This runs again after every key, so change the state only inside a handler.
 pub fn show(edit app: App) {
   heading(app)
-  filter_tabs(edit app)
-  file_list(edit app)
-  if app.selected_file() is some(file) { preview(app.site, file) }
+  if app.visits.is_empty() { list_screen(edit app) } else { file_screen(edit app) }
   if ui.is_pressed(:char('q'), help: "quit") { ui.quit() }
   ui.key_help()
+}
+
+fn list_screen(edit app: App) {
+  filter_tabs(edit app)
+  file_list(edit app)
+  file = app.selected_file() else return
+  preview(app.site, file)
+  if ui.is_pressed(:enter, help: "open") { app.open(file) }
+}
+
+fn file_screen(edit app: App) {
+  depth = app.visits.size
+  var opened: Size? = none
+
+  // Each visit is a component, so that it doesn't inherit another's focus or scrolling.
+  ui.component("visit {depth}", () => {
+    opened = file_view.show(app.site, edit app.visits[depth - 1])
+  })
+
+  if opened is some(file) { app.open(file) }
+  if ui.is_pressed(:escape, help: "back") or ui.is_pressed(:backspace) { app.go_back() }
+  if ui.is_pressed(:char('l'), help: "list") { app.visits.clear() }
 }
 
 fn heading(app: App) {
@@ -88,11 +104,6 @@ fn file_cell(site: Site, file: Size, column: Size) {
   }
 }
 
-// A long path loses its start, since its end tells it from its neighbors.
-fn path_label(path: Str) {
-  ui.with_size(height: :fixed(1), (columns, _) => ui.label(unicode.truncate_start(path, columns)))
-}
-
 const preview_rows = 3
 
 // The first few of a file's problems. Its height is fixed, so that the list doesn't jump.
@@ -101,15 +112,14 @@ fn preview(site: Site, file: Size) {
   if wording.unread(site, file) is some(text) { notes.push(text) }
   if site.trails.clicks_to(file) is none { notes.push(wording.unreachable(site, file)) }
   for link in site.files[file].links_out {
-    if is_broken(site.links[link]) { notes.push(wording.broken_link(site, site.links[link])) }
+    if is_broken(site.links[link]) { notes.push(wording.whole_link(site, site.links[link])) }
   }
 
   if notes.size > preview_rows {
     notes[preview_rows - 1] = "and {notes.size - preview_rows + 1} more"
   }
 
-  title = "{site.files[file].path} ({site.files[file].kind.label})"
-  ui.panel(title, height: :fixed(preview_rows + 2), () => {
+  ui.panel(wording.file_title(site, file), height: :fixed(preview_rows + 2), () => {
     if notes.is_empty() { ui.label("No problems.", style: muted) }
     for note in notes.first_items(preview_rows) { ui.label(note) }
   })

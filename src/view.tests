@@ -78,3 +78,56 @@ test "a missing home page and an unread file are announced" {
   expect lines[1].starts_with("Not everything could be read")
     and lines.has("Not read: access is denied.")
 }
+
+const up = "\x1b[A"
+const escape = "\x1b"
+
+test "opening a file shows the shortest trail to it" {
+  expect bakery_after("2\r")[1] == "menu/index.html (page)"
+  expect bakery_after("2\r")[2].contains("Shortest trail: 2 clicks")
+  expect bakery_after("2\r")[3..6] == [
+    "start index.html",
+    "click about.html (line 1)",
+    "click no #cakes in menu/index.html (line 1)",
+  ]
+  expect bakery_after("{down}{down}\r")[3..6]
+    == ["start index.html", "loads css/main.css (line 1)", "loads img/paper.png (line 1)"]
+}
+
+test "an unreachable file has no trail, unless one works on a laptop" {
+  expect bakery_after("5{down}\r")[2].starts_with("Unreachable: there are links here")
+  expect not bakery_after("5{down}\r").has("start index.html")
+  expect bakery_after("5\r")[3].contains("Trail on a laptop: 1 click")
+  expect bakery_after("5\r").has("loads capitals differ from img/team.jpg (line 2)")
+}
+
+test "an opened file lists its links out, broken ones first, and its links in" {
+  sources =
+    samples.sources([("index.html", "<a href=z.html>\n<a href=a>"), ("z.html", "<a href=/>")])
+  expect lines_after(sources, "\r")[8..10] == ["2 a missing: a", "1 z.html z.html"]
+  expect lines_after(sources, "\r{right}")[8..10] == ["1 z.html index.html", ""]
+}
+
+test "Enter follows a link in either direction, or a step of the trail" {
+  expect bakery_after("\r{down}\r")[1] == "img/team.jpg (file)"
+  expect bakery_after("\r{right}\r")[1] == "index.html (page)"
+  expect bakery_after("2\r\t{up}\r")[1] == "about.html (page)"
+  expect bakery_after("2\r\r") == bakery_after("2\r")  // A missing file can't be opened.
+}
+
+test "Esc goes back to where the user was, and l goes to the list" {
+  expect bakery_after("\r{down}\r{escape}") == bakery_after("\r{down}")
+  expect bakery_after("4\r\r\rl") == bakery_after("4")
+}
+
+test "no keys or clicks break the view, at any size" (choices: List<u8>, columns: u8, rows: u8) {
+  var app = App.new("bakery", Site.of(samples.bakery()))
+  var session = ui.Session.new((Int(columns) % 100, Int(rows) % 30))
+  _ = render(edit session, edit app)
+  for choice in choices.first_items(30) {
+    events = session.active_events()
+    session.send_event(events[Int(choice) % events.size])
+    _ = render(edit session, edit app)
+    expect app.listed().is_empty() or app.selected_file() is not none
+  }
+}

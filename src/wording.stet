@@ -2,6 +2,10 @@
 import ./address
 import ./site { Link, Site }
 
+pub fn file_title(site: Site, file: Size) -> Text {
+  "{site.files[file].path} ({site.files[file].kind.label})"
+}
+
 // Where a link leads, or what's wrong with it.
 pub fn outcome(site: Site, link: Link) -> Text {
   destination = match link.target {
@@ -18,7 +22,7 @@ pub fn outcome(site: Site, link: Link) -> Text {
   if link.target is :exact(_) { "{anchor} in {destination}" } else { "{destination}, and {anchor}" }
 }
 
-pub fn broken_link(site: Site, link: Link) -> Text {
+pub fn whole_link(site: Site, link: Link) -> Text {
   "Line {link.reference.line}: {link.reference.address} → {outcome(site, link)}"
 }
 

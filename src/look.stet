@@ -1,0 +1,15 @@
+// The styles and labels that both screens use.
+import unicode
+import extra/term_ui as ui
+import extra/tui { Style }
+
+pub const plain = Style {}
+pub const strong = Style { bold: true }
+pub const muted = Style { dim: true }
+pub const broken = Style { color: :red }
+pub const warning = Style { color: :yellow }
+
+// A long path loses its start, since its end tells it from its neighbors.
+pub fn path_label(path: Str) {
+  ui.with_size(height: :fixed(1), (columns, _) => ui.label(unicode.truncate_start(path, columns)))
+}
