@@ -49,10 +49,7 @@ fn start_row(site: Site, visit: Visit) {
   ui.label("start  {site.files[home].path}")
 }
 
-fn hop_row(site: Site, link: Link) {
-  step = "{link.reference.way.label}  {wording.outcome(site, link)}"
-  ui.label("{step}  (line {link.reference.line})", style: link_style(link))
-}
+fn hop_row(site: Site, link: Link) { ui.label(wording.step(site, link), style: link_style(link)) }
 
 fn direction_tabs(edit visit: Visit) {
   titles = Direction.all.map(direction => "{direction.title} {visit.links(direction).size}")

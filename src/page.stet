@@ -15,21 +15,33 @@ pub fn scan(text: Str) -> Page {
 
   // The text of a <style> may come in several tokens, so it's gathered until the element ends.
   var style: Text? = none, style_line = 1
+  var open_link: Size? = none  // the reference of the <a> that hasn't ended yet
   loop {
     start = tokens.position
     token = tokens.next() else break
     next_line = line + text.bytes[start..tokens.position].count(byte => byte == '\n')
     match token {
       :start(tag) => {
+        first_added = page.references.size
         page.add_tag(tag, line)
+        if tag.name == "a" { open_link = page.first_click(first_added) }
+        if tag.name == "img" { page.add_caption(open_link, tag.get("alt") else "") }
+        if tag.name is "img" | "br" { page.add_caption(open_link, " ") }
 
         // In SVG, <style/> is a whole element.
         if tag.name == "style" and not (tag.foreign and tag.is_self_closing) {
           (style, style_line) = ("", next_line)
         }
       }
-      :text(part) => if edit style is some(css) { css.add(part) }
-      :end(_) => page.add_style(style.take(), style_line)
+      :text(part) => if edit style is some(css) {
+        css.add(part)
+      } else {
+        page.add_caption(open_link, part)
+      }
+      :end(name) => {
+        page.add_style(style.take(), style_line)
+        if name == "a" { open_link = none }
+      }
       :comment(_) => {}
     }
 
@@ -94,6 +106,14 @@ fn Page.add_meta(edit self, tag: html.Tag, line: Int) {
 
 fn Page.add(edit self, written: Str, way: Way, line: Int) {
   @references.push(Reference { address: written, way, line })
+}
+
+fn Page.first_click(self, from: Size) -> Size? {
+  from + try @references[from..].find_where(reference => reference.way is :click)
+}
+
+fn Page.add_caption(edit self, link: Size?, text: Str) {
+  if link is some(at) { @references[at].caption.add(text) }
 }
 
 fn Page.add_style(edit self, style: Str?, line: Int) {

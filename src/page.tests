@@ -41,6 +41,12 @@ test "each address has the line of its tag, or its own line in a style" {
   expect scan(text).references.map(each => each.line) == [1, 3, 7, 7]
 }
 
+test "a link's caption is its text, or its picture's" {
+  page =
+    scan(`<a style="a:url(x)" href=a>Our <b>cakes</b></a> and <a href=b><img alt=Map><a id=c>More`)
+  expect page.references.map(each => each.caption.trim()) == ["", "Our cakes", "Map"]
+}
+
 expect scan(`<base target=_top><base href=a/><base href=b/>`).base == "a/"
 
 test "an anchor is an id or a link's name, with the same capitals" {

@@ -9,4 +9,9 @@ pub table Way | label: Str {
   resource    | "loads"
 }
 
-pub data Reference { address: Text, way: Way, line: Int }
+pub data Reference {
+  address: Text,
+  way: Way,
+  line: Int,
+  caption: Text = "",  // the words of an <a>, by which a visitor finds it
+}

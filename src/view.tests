@@ -87,18 +87,18 @@ test "opening a file shows the shortest trail to it" {
   expect bakery_after("2\r")[2].contains("Shortest trail: 2 clicks")
   expect bakery_after("2\r")[3..6] == [
     "start index.html",
-    "click about.html (line 1)",
-    "click no #cakes in menu/index.html (line 1)",
+    "click “About”, line 1 → about.html",
+    "click “Cakes”, line 1 → no #cakes in menu/index.html",
   ]
   expect bakery_after("{down}{down}\r")[3..6]
-    == ["start index.html", "loads css/main.css (line 1)", "loads img/paper.png (line 1)"]
+    == ["start index.html", "loads line 1 → css/main.css", "loads line 1 → img/paper.png"]
 }
 
 test "an unreachable file has no trail, unless one works on a laptop" {
   expect bakery_after("5{down}\r")[2].starts_with("Unreachable: there are links here")
   expect not bakery_after("5{down}\r").has("start index.html")
   expect bakery_after("5\r")[3].contains("Trail on a laptop: 1 click")
-  expect bakery_after("5\r").has("loads capitals differ from img/team.jpg (line 2)")
+  expect bakery_after("5\r").has("loads line 2 → capitals differ from img/team.jpg")
 }
 
 test "an opened file lists its links out, broken ones first, and its links in" {

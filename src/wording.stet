@@ -1,6 +1,10 @@
 // The sentences that explain a site's problems.
+import unicode
 import ./address
 import ./site { Link, Site }
+
+// A long caption would push the rest of a step off the screen.
+const caption_columns = 24
 
 pub fn file_title(site: Site, file: Size) -> Text {
   "{site.files[file].path} ({site.files[file].kind.label})"
@@ -24,6 +28,14 @@ pub fn outcome(site: Site, link: Link) -> Text {
 
 pub fn whole_link(site: Site, link: Link) -> Text {
   "Line {link.reference.line}: {link.reference.address} → {outcome(site, link)}"
+}
+
+// One step of a trail. Its line is in the file of the step before.
+pub fn step(site: Site, link: Link) -> Text {
+  caption = unicode.truncate(link.reference.caption.words().list().join(" "), caption_columns)
+  place = "line {link.reference.line}"
+  what = if caption.is_empty() { place } else { "“{caption}”, {place}" }
+  "{link.reference.way.label}  {what} → {outcome(site, link)}"
 }
 
 pub fn unreachable(site: Site, file: Size) -> Str {
