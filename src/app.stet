@@ -11,6 +11,7 @@ pub type App {
   pub readonly filter: Filter = :everything,
   pub row: Size = 0,
   pub visits: List<Visit> = [],  // the files that were opened, of which the last is on the screen
+  pub reread_failure: Text? = none,
 }
 
 pub fn App.new(folder_name: Str, take site: Site) -> App {
@@ -38,3 +39,15 @@ pub fn App.open(edit self, file: Size) {
 }
 
 pub fn App.go_back(edit self) { _ = @visits.pop() }
+
+// Files have other numbers in the new site, so they're found again by their paths.
+pub fn App.replace_site(edit self, take site: Site) {
+  var next = App.new(@folder_name, site)
+  next.filter = @filter
+  if @selected_file() is some(file) { next.select(next.site.find(@site.files[file].path)) }
+  for visit in @visits {
+    if next.site.find(@site.files[visit.file].path) is some(file) { next.open(file) }
+  }
+
+  self = next
+}

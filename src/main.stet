@@ -22,11 +22,15 @@ Options is cli.Cli { folder as "FOLDER", home as "--home PAGE" }
 // How long the program has to finish after a signal such as SIGTERM.
 const time_to_stop = 5s
 
+fn read_site(options: Options) -> Site {
+  Site.of(folder.read_all(options.folder.path()), options.home)
+}
+
 // Takes over the terminal, runs the view until it ends, and then puts the terminal back.
-fn run_on_screen(edit app: App) -> ui.Ending {
+fn run_on_screen(edit app: App, options: Options) -> ui.Ending {
   (ending, received) = terminal.full_screen(time_to_stop, screen => with ScreenIo = screen.io() {
     ui.run(edit app, (edit draft, edit provider) => with ui.View = edit provider {
-      view.show(edit draft)
+      view.show(edit draft, () => read_site(options))
     })
   })
 
@@ -37,9 +41,9 @@ fn run_on_screen(edit app: App) -> ui.Ending {
 
 fn main() -> u8 {
   options = cli.read<Options>("handover") catch e { return cli.report(e) }
-  sources = folder.read_all(options.folder.path()) catch e { return io.report(1, "handover: {e}") }
-  var app = App.new(options.folder.text(), Site.of(sources, options.home))
-  ending = run_on_screen(edit app) catch e {
+  site = read_site(options) catch e { return io.report(1, "handover: {e}") }
+  var app = App.new(options.folder.text(), site)
+  ending = run_on_screen(edit app, options) catch e {
     return io.report(1, "handover: can't use the terminal: {e}")
   }
 

@@ -49,3 +49,10 @@ test "it says so if the folder isn't there" with Env = FakeEnv { arguments: ["no
   run_as_written()
   expect main() == 1 and Log.lines == [`handover: "nowhere": no such file or folder`]
 }
+
+test "--home names the home page"
+    with Env = FakeEnv { arguments: ["site", "--home", "gone.html"] } {
+  run_as_written()
+  Stdin.after(1s, "q")
+  expect main() == 0 and Stdout.out.contains("gone.html is missing")
+}

@@ -70,6 +70,8 @@ pub fn Site.of(sources: [Source], home: Str = "/") -> Site {
   Site { files, links, home: home_target, trails, laptop_trails }
 }
 
+pub fn Site.find(self, path: Str) -> Size? { @files.find_where(file => file.path == path) }
+
 // A style sheet is scanned as a page that has only references.
 fn scan(source: Source) -> Page {
   match source.kind {

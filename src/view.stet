@@ -1,4 +1,5 @@
 // What the screen shows, and what each key does.
+import io
 import extra/term_ui as ui
 import extra/tui { Run }
 import ./app { App }
@@ -9,11 +10,21 @@ import ./site { Site }
 import ./wording
 
 // This runs again after every key, so change the state only inside a handler.
-pub fn show(edit app: App) {
+pub fn show(edit app: App, read_site: fn() -> Site fails io.Error) {
   heading(app)
   if app.visits.is_empty() { list_screen(edit app) } else { file_screen(edit app) }
+  if ui.is_pressed(:char('r'), help: "read again") { reread(edit app, read_site) }
   if ui.is_pressed(:char('q'), help: "quit") { ui.quit() }
   ui.key_help()
+}
+
+fn reread(edit app: App, read_site: fn() -> Site fails io.Error) {
+  site = read_site() catch e {
+    app.reread_failure = "These are the old results, since the folder can't be read again: {e}"
+    return
+  }
+
+  app.replace_site(site)
 }
 
 fn list_screen(edit app: App) {
@@ -48,6 +59,7 @@ fn heading(app: App) {
     ],
     wraps: false,
   )
+  if app.reread_failure is some(text) { ui.text(text, style: broken) }
   if wording.home_warning(app.site) is some(text) { ui.text(text, style: broken) }
   if app.count(:unread) > 0 {
     ui.text(

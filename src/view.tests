@@ -5,8 +5,13 @@ import ./samples
 const down = "\x1b[B"
 const right = "\x1b[C"
 
+// What pressing r finds: the bakery without its first file.
+fn changed_bakery() -> Site { Site.of(samples.bakery()[1..]) }
+
 fn render(edit session: ui.Session, edit app: App) -> tui.Frame {
-  session.render((edit provider) => with ui.View = edit provider { show(edit app) })
+  session.render((edit provider) => with ui.View = edit provider {
+    show(edit app, () => changed_bakery())
+  })
 }
 
 fn frame_after(sources: [Source], keys: Str) -> tui.Frame {
@@ -118,6 +123,25 @@ test "Enter follows a link in either direction, or a step of the trail" {
 test "Esc goes back to where the user was, and l goes to the list" {
   expect bakery_after("\r{down}\r{escape}") == bakery_after("\r{down}")
   expect bakery_after("4\r\r\rl") == bakery_after("4")
+}
+
+test "r reads the folder again, and keeps the user's place" {
+  expect bakery_after("r")[0].starts_with("bakery 7 files")
+  expect ui.highlighted_text(frame_after(samples.bakery(), "5{down}r")).contains("old/a.html")
+  expect bakery_after("2\rr")[1..3]
+    == ["menu/index.html (page)", "Unreachable: no page or style sheet links here."]
+}
+
+test "an opened file that's gone is closed" { expect bakery_after("\rr") == bakery_after("r") }
+
+test "if the folder can't be read again, the screen says that its results are old" {
+  var app = App.new("bakery", Site.of(samples.bakery())), session = ui.Session.new((80, 24))
+  session.send_keys("r")
+  frame = session.render((edit provider) => with ui.View = edit provider {
+    show(edit app, () => fail io.error("bakery", :missing))
+  })
+
+  expect frame.text().contains("These are the old results") and frame.text().contains("about.html")
 }
 
 test "no keys or clicks break the view, at any size" (choices: List<u8>, columns: u8, rows: u8) {
