@@ -57,6 +57,12 @@ test "the selected file's problems are explained" {
     .has("Unreachable on a server: the way here only works if capitals are ignored.")
 }
 
+test "a name that looks the same is explained" {
+  sources = samples.sources([("index.html", "<a href=e%CC%81.pdf>"), ("é.pdf", "")])
+  expect lines_after(sources, "")
+    .has("Line 1: e%CC%81.pdf → capitals or accent encodings differ from é.pdf")
+}
+
 test "problems that don't fit are counted" {
   expect lines_after(samples.sources([("index.html", "<a href=a>".repeat(5))]), "")
     .has("and 3 more")
@@ -125,11 +131,17 @@ test "Esc goes back to where the user was, and l goes to the list" {
   expect bakery_after("4\r\r\rl") == bakery_after("4")
 }
 
+test "a file with no links at all can be opened and left" {
+  sources = samples.sources([("a.png", "")])
+  expect lines_after(sources, "\r").has("Unreachable: no other page or style sheet links here.")
+  expect lines_after(sources, "\r\r{escape}") == lines_after(sources, "")
+}
+
 test "r reads the folder again, and keeps the user's place" {
   expect bakery_after("r")[0].starts_with("bakery 7 files")
   expect ui.highlighted_text(frame_after(samples.bakery(), "5{down}r")).contains("old/a.html")
   expect bakery_after("2\rr")[1..3]
-    == ["menu/index.html (page)", "Unreachable: no page or style sheet links here."]
+    == ["menu/index.html (page)", "Unreachable: no other page or style sheet links here."]
 }
 
 test "an opened file that's gone is closed" { expect bakery_after("\rr") == bakery_after("r") }

@@ -14,7 +14,11 @@ pub fn file_title(site: Site, file: Size) -> Text {
 pub fn outcome(site: Site, link: Link) -> Text {
   destination = match link.target {
     :exact(file) => copy site.files[file].path
-    :other_capitals(file) => "capitals differ from {site.files[file].path}"
+    :other_capitals(file) => {
+      path = site.files[file].path
+      what = if path.is_ascii() { "capitals" } else { "capitals or accent encodings" }
+      "{what} differ from {path}"
+    }
     :missing(path) => "missing: {path}"
     :above_top => "climbs out of the folder"
     :this_computer => "only works on the author's computer"
@@ -42,7 +46,7 @@ pub fn unreachable(site: Site, file: Size) -> Str {
   if site.laptop_trails.clicks_to(file) is not none {
     "Unreachable on a server: the way here only works if capitals are ignored."
   } else if site.files[file].links_in.is_empty() {
-    "Unreachable: no page or style sheet links here."
+    "Unreachable: no other page or style sheet links here."
   } else {
     "Unreachable: there are links here, but none on a trail from the home page."
   }
