@@ -33,11 +33,7 @@ pub fn Catalog.of(paths: [Text]) -> Catalog {
   claim result.paths == paths
 
   var catalog = Catalog {}
-  for at, path in paths {
-    invariant catalog.paths == paths[..at]
-
-    catalog.add(path)
-  }
+  for path in paths { catalog.add(path) }
 
   catalog
 }

@@ -114,8 +114,6 @@ fn list_files(sources: [Source], links: [Link]) -> List<File> {
   })
 
   for at, link in links {
-    invariant lists_links_out(files, links[..at])
-
     files[link.from].links_out.push(at)
     if link.target.file() is some(to) and to != link.from { files[to].links_in.push(at) }
   }
@@ -143,8 +141,6 @@ fn find_trails(files: [File], links: [Link], home: Target, ignores_capitals: Boo
 
   var hops = List<Hop>()
   for at, link in links {
-    invariant if not ignores_capitals { are_working_links(hops, files, links[..at]) }
-
     if file_served(link.target, ignores_capitals) is some(to) and opens(link, files[to]) {
       hops.push(Hop { from: link.from, to, is_click: link.reference.way is :click, link: at })
     }

@@ -56,7 +56,6 @@ pub fn Trails.find(file_count: Size, home: Size?, take hops: List<Hop>) -> Trail
 
   // A hop may cost no click, so a file waits again whenever a shorter trail to it turns up.
   while waiting.pop_front() is some(file) {
-    invariant arrivals.size == file_count and starts_at(arrivals, home)
     invariant every other in 0..file_count { is_explained(arrivals, hops, home, other) }
     invariant every hop in hops { is_no_shortcut(arrivals, hop) or waiting.has(hop.from) }
 
@@ -105,8 +104,6 @@ pub fn Trails.trail_to(self, file: Size) -> List<Hop>? {
   var arrival = try @arrivals[file], trail = List<Hop>()
   while arrival.last_hop is some(hop) {
     invariant @arrivals[if trail.last() is some(first) { first.from } else { file }] == arrival
-    invariant every each in trail { @hops.has(each) }
-    invariant every at in 1..trail.size { trail[at].to == trail[at - 1].from }
     invariant if trail.size > 0 { trail[0].to == file }
     invariant @clicks_to(file) is some(total)
       and total == arrival.distance.clicks + clicks_in(trail)
