@@ -58,6 +58,7 @@ pub fn candidates(place: Place) -> List<Text> {
 
 pub fn Catalog.locate(self, destination: Destination) -> Target {
   claim if result.file() is some(file) { file < @paths.size }
+  claim if destination is :inside(place) { result == @find(candidates(place)) }
 
   match destination {
     :inside(place) => @find(candidates(place))
