@@ -18,3 +18,26 @@
 5. The trail that I'm shown really leads from the home page to the file, and none has fewer clicks.
 6. A filter never hides a file that has its problem, and I'm told of any page that couldn't be read.
 7. Looking at my site never changes it.
+
+## Other rules
+- The folder is the top of the site, so `/a.html` is looked for there.
+- An address that climbs out of the folder with `..` is a missing target, even if it comes back in. So
+  is a `file:` address, a Windows path, or a link to localhost.
+- A folder's address leads to its index.html, or else its index.htm. No extension is guessed, so
+  `about` doesn't find about.html.
+- A name that differs only in how its accents are encoded is reported with the wrong capitals.
+- If the home page is missing or has the wrong capitals, the screen says so and every file is
+  unreachable.
+- Links, image maps and forms take a click. Frames, redirects, pictures, scripts and style sheets take
+  none. Of trails with as many clicks, the one with the fewest steps is shown.
+- A page that's only named by a `<link>`, as with rel=canonical, isn't reached by it.
+- An anchor is an `id`, or the `name` of an `<a>`, with the same capitals. `#` and `#top` always work.
+  Anchors are checked only in pages, and a link with a missing anchor still leads to its page.
+- In counts the links from other files, even with the wrong capitals. Out counts all of a file's links,
+  even to other sites. An opened file lists its broken links first.
+- A link's line is the one on which its tag begins.
+- Hidden files are listed. A .git folder is one entry, and isn't entered.
+- A symbolic link isn't followed, and is listed under Unread. A link to something below one, or in a
+  folder that can't be read, is reported as missing.
+- It exits with 0 after q, 130 after Ctrl-C, 1 if the folder or the terminal can't be used, and 2 for a
+  wrong command line.

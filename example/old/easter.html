@@ -1,0 +1,3 @@
+<!doctype html>
+<title>Easter</title>
+<a href="winter.html">Winter offers</a>

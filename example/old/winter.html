@@ -1,0 +1,3 @@
+<!doctype html>
+<title>Winter</title>
+<a href="easter.html">Easter offers</a>
