@@ -28,21 +28,24 @@ pub fn Place.path(self) -> Text {
 
 // Where a file's addresses are resolved from: the file itself, unless it has a <base href>.
 pub fn base_of(path: Str, base_href: Str?) -> Destination {
+  // No base can stop a page's relative addresses from being checked.
+  claim result is not :elsewhere
+
   file = Destination.inside(Place.of_file(path))
   written = base_href else return file
   base = resolve(file, written)
   if base is not :elsewhere { return base }
 
   // Another host is taken for the one that will serve this folder, or no link would be checked.
-  host_and_path = written.cut_text("//").1 else return file
-  resolve(file, "/" + (host_and_path.cut('/').1 else ""))
+  whole = without_query(without_spacing(written))
+  host_and_path = (split_scheme(whole)?.1 else whole).strip_prefix("//") else return file
+  follow([], host_and_path.cut('/').1 else "")
 }
 
 // Resolves `address` from `base`, which is that of the file that contains it.
 pub fn resolve(base: Destination, address: Str) -> Destination {
-  // Browsers take a backslash for a slash.
   written = without_spacing(address)
-  path = written.cut('#').0.cut('?').0.replace("\\", "/")
+  path = without_query(written)
 
   if written.starts_with(`\\`) { return :this_computer }
   if split_scheme(path) is some((scheme, rest)) {
@@ -84,6 +87,9 @@ const scheme_bytes = ascii_set_where(c => c is 'a'..='z' | 'A'..='Z' | '0'..='9'
 fn without_spacing(address: Str) -> Text {
   address.trim_chars(spacing).replace("\t", "").replace("\n", "").replace("\r", "")
 }
+
+// Drops the #part too. Browsers take a backslash for a slash.
+fn without_query(address: Str) -> Text { address.cut('#').0.cut('?').0.replace("\\", "/") }
 
 fn split_scheme(address: Str) -> (Str, Str)? {
   (scheme, rest) = address.cut(':')

@@ -64,6 +64,22 @@ test "a base is resolved from its page, and one on another host is taken to be t
   expect resolve(base_of("a.html", "file:///Users/ann/"), each("b.png", "/b.png")) is :this_computer
 }
 
+test "only the path of a base on another host counts" {
+  in_folder = each("https://host//c/", `https:\\host\c\`, "//host/c/?next=/e/")
+  expect resolve(base_of("a/b.html", in_folder), "d.png") is :inside(place)
+    and place.path() == "c/d.png"
+}
+
+test "a base that's only a host is the top of the folder" {
+  base = each("https://host", "https://host?next=/c/", "https://host#/c/")
+  expect resolve(base_of("a/b.html", base), "d.png") == :inside(Place.of_file("d.png"))
+}
+
+test "a base with no host is ignored" {
+  expect base_of("a/b.html", each("mailto:ann", "data:text/html,//host/c/"))
+    == base_of("a/b.html", none)
+}
+
 expect fragment("a.html?b#c#d ") == "c#d" and fragment("a.html") == ""
 
 test "any text can be resolved" (file: Str, address: Str) { _ = from_file(file, address) }
