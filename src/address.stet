@@ -8,6 +8,7 @@ pub data Place { folders: List<Text>, name: Text }
 pub type Destination =
   | inside(Place)
   | above_top      // it climbs out of the folder with ..
+  | escaped_slash  // a name in it has %2F, and no file's name has a slash
   | this_computer  // a file: address, a Windows path or localhost
   | elsewhere      // another site, a mail address and so on
 
@@ -117,8 +118,8 @@ fn follow(start: [Text], path: Str) -> Destination {
   var folders = copy start, name = ""
   steps = path.split('/').list()
   for at, step in steps {
-    // An escaped slash doesn't separate names, so it stays escaped.
-    decoded = percent_decoded(step).replace("/", "%2F")
+    decoded = percent_decoded(step)
+    if decoded.has('/') { return :escaped_slash }
     if decoded == ".." {
       _ = folders.pop() else return :above_top
     } else if decoded != "." {

@@ -25,7 +25,7 @@ test "an address is tidied as a browser would" {
   expect path_from("a.html", "b.html?next=/c/../d#e/f") == "b.html"
   expect path_from("a.html", "caf%C3%A9%20menu+1.pdf") == "café menu+1.pdf"
   expect path_from("a.html", "100%-off%2") == "100%-off%2"
-  expect path_from("a.html", "b%2fc.html") == "b%2Fc.html"
+  expect from_file("a.html", "b%2fc.html") is :escaped_slash
   expect path_from("a/b.html", "%2e%2E/c:d.html") == "c:d.html"
 }
 

@@ -9,6 +9,7 @@ pub type Target =
   | other_capitals(Size)
   | missing(Text)  // the path that was looked for
   | above_top
+  | escaped_slash
   | this_computer
   | elsewhere
 
@@ -16,7 +17,7 @@ pub type Target =
 pub fn Target.file(self) -> Size? {
   match self {
     :exact(file) | :other_capitals(file) => file
-    :missing(_) | :above_top | :this_computer | :elsewhere => none
+    :missing(_) | :above_top | :escaped_slash | :this_computer | :elsewhere => none
   }
 }
 
@@ -63,6 +64,7 @@ pub fn Catalog.locate(self, destination: Destination) -> Target {
   match destination {
     :inside(place) => @find(candidates(place))
     :above_top => :above_top
+    :escaped_slash => :escaped_slash
     :this_computer => :this_computer
     :elsewhere => :elsewhere
   }

@@ -34,3 +34,9 @@ test "an address that leaves the folder matches no file" {
   expect locate(["a.html"], "file:///a.html") == :this_computer
   expect locate(["a.html"], "https://example.org/a.html") == :elsewhere
 }
+
+test "an escaped slash names no file, even one that has %2F in its name" {
+  paths: List<Text> = ["a%2Fb.html", "a/b.html"]
+  expect locate(paths, each("a%2Fb.html", "a%2fb.html")) == :escaped_slash
+  expect locate(paths, "a%252Fb.html") == :exact(0)
+}

@@ -22,7 +22,7 @@ test "wrong capitals are reported in an unreachable page, and beside a missing a
 }
 
 test "an address that won't go with the folder is a missing target" {
-  written = each("../logo.png", "file:///logo.png", "http://localhost/logo.png")
+  written = each("../logo.png", ".%2Flogo.png", "file:///logo.png", "http://localhost/logo.png")
   sources = samples.sources([("a.html", "<img src={written}>"), ("logo.png", "")])
   expect picked(:missing_targets, sources) == ["a.html"]
 }

@@ -57,6 +57,16 @@ test "the selected file's problems are explained" {
     .has("Unreachable on a server: the way here only works if capitals are ignored.")
 }
 
+test "so is each kind of address that can't name a file" {
+  (address, why) = each(
+    ("../a.png", "climbs out of the folder"),
+    ("a%2Fb.png", "%2F isn't a slash on every server"),
+    ("file:///a.png", "only works on the author's computer"),
+  )
+  expect lines_after(samples.sources([("index.html", "<img src={address}>")]), "")
+    .has("Line 1: {address} → {why}")
+}
+
 test "a name that looks the same is explained" {
   sources = samples.sources([("index.html", "<a href=e%CC%81.pdf>"), ("é.pdf", "")])
   expect lines_after(sources, "")
