@@ -26,6 +26,8 @@
 - A folder's address leads to its index.html, or else its index.htm. No extension is guessed, so
   `about` doesn't find about.html.
 - A name that differs only in how its accents are encoded is reported with the wrong capitals.
+- Capitals are matched letter for letter, in no language's special way. So STRASSE for straße, or I for
+  a dotless ı, is reported as a missing target.
 - If the home page is missing or has the wrong capitals, the screen says so and every file is
   unreachable.
 - Links, image maps and forms take a click. Frames, redirects, pictures, scripts and style sheets take

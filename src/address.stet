@@ -17,8 +17,15 @@ pub fn Place.of_file(path: Str) -> Place {
   Place { folders: folders.split('/').map(each => copy each), name }
 }
 
-// Servers take a//b for a/b, so an empty name is left out.
+// A place's path. Servers take a//b for a/b, so an empty name is left out.
+pub spec fn Place.spelled(self) -> [u8] {
+  @folders.flat_map(folder => if folder.size == 0 { [] } else { folder.bytes + ['/'] })
+    + @name.bytes
+}
+
 pub fn Place.path(self) -> Text {
+  claim result.bytes == @spelled()
+
   var path = ""
   for folder in @folders {
     if not folder.is_empty() { path.add("{folder}/") }

@@ -1,6 +1,7 @@
 // Finds the file that a server would send for an address. Names are compared here and never by the
 // disk, so the answer is the same on a laptop that ignores capitals.
 import unicode
+import unicode/forms
 import ./address { Destination, Place }
 
 // A file is known by its position in the catalog's paths.
@@ -15,6 +16,10 @@ pub type Target =
 
 // The file that the author meant, even if the link is broken on a server.
 pub fn Target.file(self) -> Size? {
+  claim every file: Size {
+    (result == file) == (self == :exact(file) or self == :other_capitals(file))
+  }
+
   match self {
     :exact(file) | :other_capitals(file) => file
     :missing(_) | :above_top | :escaped_slash | :this_computer | :elsewhere => none
@@ -26,9 +31,14 @@ pub type Catalog {
   by_path: Map<Text, Size> = Map(),
   by_loose_path: Map<Text, Size> = Map(),
 }
-  claim every path in @paths { @by_path.has(path) and @by_loose_path.has(loosely(path)) }
+  claim every path in @paths { @by_path.has(path) }
+  claim every path in @paths {
+    any key, _ in @by_loose_path { utf8_chars(key) == letters(path) }
+  }
   claim every path, file in @by_path { file < @paths.size and @paths[file] == path }
-  claim every key, file in @by_loose_path { file < @paths.size and loosely(@paths[file]) == key }
+  claim every key, file in @by_loose_path {
+    file < @paths.size and utf8_chars(key) == letters(@paths[file])
+  }
 
 pub fn Catalog.of(paths: [Text]) -> Catalog {
   claim result.paths == paths
@@ -48,18 +58,26 @@ fn Catalog.add(edit self, path: Str) {
 }
 
 // A name as a laptop sees it, which ignores capitals and how accents are encoded.
-pub fn loosely(path: Str) -> Text { unicode.fold_simple(unicode.nfd(path)) }
+fn loosely(path: Str) -> Text {
+  claim utf8_chars(result) == letters(path)
+
+  decomposed = unicode.nfd(path)
+  proof forms.form_matches_spec(:nfd, path)
+  proof forms.mapping_matches_utf8(:fold, decomposed)
+  unicode.fold_simple(decomposed)
+}
 
 // The files that a server tries for a place, in order.
-pub fn candidates(place: Place) -> List<Text> {
+fn candidates(place: Place) -> List<Text> {
+  claim result == names_for(place)
+
   path = place.path()
   if place.name.is_empty() { return ["{path}index.html", "{path}index.htm"] }
   [path, "{path}/index.html", "{path}/index.htm"]
 }
 
 pub fn Catalog.locate(self, destination: Destination) -> Target {
-  claim if result.file() is some(file) { file < @paths.size }
-  claim if destination is :inside(place) { result == @find(candidates(place)) }
+  claim is_target_of(destination, @paths, result)
 
   match destination {
     :inside(place) => @find(candidates(place))
@@ -73,31 +91,70 @@ pub fn Catalog.locate(self, destination: Destination) -> Target {
 // Looks for the first of `wanted` that's there, and only then for one with other capitals.
 fn Catalog.find(self, wanted: [Text]) -> Target {
   require wanted.size > 0
-
-  // A link is called fine exactly when there's a file of that very name.
-  claim (result is :exact(_)) == any name in wanted { @paths.has(name) }
-  claim if result is :exact(file) { file < @paths.size and wanted.has(@paths[file]) }
-
-  // A match that needs capitals to be ignored is neither passed as fine nor taken for a missing
-  // file.
-  claim result is :exact(_) | :other_capitals(_) | :missing(_)
-  claim if result is :other_capitals(file) {
-    file < @paths.size and any name in wanted { loosely(name) == loosely(@paths[file]) }
-  }
-
-  claim if result is :missing(_) {
-    every name in wanted {
-      every path in @paths { loosely(name) != loosely(path) }
-    }
-  }
+  claim is_best_match(wanted, @paths, result)
 
   for name in wanted {
     if @by_path.get(name) is some(file) { return :exact(file) }
   }
 
   for name in wanted {
-    if @by_loose_path.get(loosely(name)) is some(file) { return :other_capitals(file) }
+    key = loosely(name)
+    if @by_loose_path.get(key) is some(file) { return :other_capitals(file) }
+    prove every other, _ in @by_loose_path { utf8_chars(other) != letters(name) } by {
+      utf8_back(key, other)
+    }
   }
 
   :missing(wanted[0])
+}
+
+// What the lookup has to answer in a folder that has `paths`. These call none of the code above.
+pub spec fn is_target_of(destination: Destination, paths: [Text], target: Target) -> Bool {
+  match destination {
+    :inside(place) => is_best_match(names_for(place), paths, target)
+    :above_top => target is :above_top
+    :escaped_slash => target is :escaped_slash
+    :this_computer => target is :this_computer
+    :elsewhere => target is :elsewhere
+  }
+}
+
+// A link is called fine exactly when there's a file of that very name. A match that needs capitals
+// to be ignored is neither passed as fine nor taken for a missing file.
+spec fn is_best_match(names: [[u8]], paths: [Text], target: Target) -> Bool {
+  match target {
+    :exact(file) => file < paths.size
+      and any at, name in names { name == paths[file] and not has_exactly(paths, names[..at]) }
+    :other_capitals(file) => file < paths.size
+      and not has_exactly(paths, names)
+      and any name in names { letters(name) == letters(paths[file]) }
+    :missing(path) => not has_loosely(paths, names) and names.size > 0 and path == names[0]
+    :above_top | :escaped_slash | :this_computer | :elsewhere => false
+  }
+}
+
+pub spec fn has_exactly(paths: [Text], names: [[u8]]) -> Bool {
+  any name in names {
+    any path in paths { name == path }
+  }
+}
+
+pub spec fn has_loosely(paths: [Text], names: [[u8]]) -> Bool {
+  any name in names {
+    any path in paths { letters(name) == letters(path) }
+  }
+}
+
+// An address may name a file, unless it ends in a slash. After that comes a folder's index page.
+pub spec fn names_for(place: Place) -> [[u8]] {
+  path = place.spelled()
+  index_pages = ["index.html".bytes, "index.htm".bytes]
+  if place.name.size == 0 { return [path + index_pages[0], path + index_pages[1]] }
+  [path, path + ['/'] + index_pages[0], path + ['/'] + index_pages[1]]
+}
+
+// A name's characters, decomposed and then case-folded as the Unicode Standard defines those.
+pub spec fn letters(name: [u8]) -> [Int] {
+  opaque
+  forms.apply_mapping(:fold, forms.normalize_spec(:nfd, utf8_chars(name)))
 }

@@ -13,6 +13,48 @@ test "so do capitals beyond ASCII, and how an accent is encoded" {
   expect locate(["café.html"], "cafe.html") == :missing("cafe.html")
 }
 
+test "capitals are told in any alphabet, whichever side has them" {
+  (small, large) = each(
+    ("меню", "МЕНЮ"),
+    ("οδός", "ΟΔΌΣ"),  // a final sigma
+    ("straße", "STRAẞE"),
+    ("smørrebrød", "SMØRREBRØD"),
+    ("ǆep", "ǅep"),                // a letter with three cases
+    ("phở", "PHO\u{309}\u{31b}"),  // two accents, in the other order
+    ("𐐨", "𐐀"),                    // four bytes long
+  )
+  expect locate(["{small}/a.html"], "{large}/a.html") == :other_capitals(0)
+  expect locate(["{large}.html"], "{small.percent_encode()}.html") == :other_capitals(0)
+}
+
+test "every letter matches its capital" {
+  var tried = 0
+  for code in 0..0x20000 {
+    letter = Char.of(u32(code)) else continue
+    capital = unicode.upper_char(letter)
+
+    // The I of a dotless ı is taken for the capital of i.
+    if capital == letter or letter == 'ı' { continue }
+    expect locate(["{letter}.png"], "{capital}.png") == :other_capitals(0)
+    expect locate(["{capital}.png"], "{letter}.png") == :other_capitals(0)
+    tried += 1
+  }
+
+  expect tried > 1400
+}
+
+test "a name that differs in more than its capitals is missing" {
+  (file, written) = each(
+    ("a.html", "а.html"),  // Cyrillic
+    ("a.html", "ａ.html"),
+    ("é.html", "È.html"),
+    ("straße.html", "STRASSE.html"),
+    ("ılık.html", "ILIK.html"),
+    ("a b.html", "ab.html"),
+  )
+  expect locate([file], written) == :missing(written)
+}
+
 test "of two files that differ only in capitals, a link gets the one that it names" {
   expect locate(["A.png", "a.png"], "A.png") == :exact(0)
   expect locate(["A.png", "a.png"], "a.png") == :exact(1)
