@@ -13,7 +13,11 @@ pub type Destination =
   | elsewhere      // another site, a mail address and so on
 
 pub fn Place.of_file(path: Str) -> Place {
+  claim result.folders + [result.name] == path.parts('/')
+
   (folders, some(name)) = path.cut_last('/') else return Place { folders: [], name: path }
+  proof parts_join(folders, '/', name)
+  prove path.bytes == folders.bytes + ['/'] + name.bytes
   Place { folders: folders.split('/').map(each => copy each), name }
 }
 
@@ -36,6 +40,10 @@ pub fn Place.path(self) -> Text {
 
 // Where a file's addresses are resolved from: the file itself, unless it has a <base href>.
 pub fn base_of(path: Str, base_href: Str?) -> Destination {
+  claim if base_href is none {
+    result is :inside(place) and place.folders + [place.name] == path.parts('/')
+  }
+
   // No base can stop a page's relative addresses from being checked.
   claim result is not :elsewhere
 
@@ -52,6 +60,14 @@ pub fn base_of(path: Str, base_href: Str?) -> Destination {
 
 // Resolves `address` from `base`, which is that of the file that contains it.
 pub fn resolve(base: Destination, address: Str) -> Destination {
+  claim if base is :inside(place) and is_plain(address) {
+    if address[0] == '/' {
+      is_end_of_walk([], address.bytes[1..].parts('/'), result)
+    } else {
+      is_end_of_walk(place.folders, address.parts('/'), result)
+    }
+  }
+
   written = without_spacing(address)
   path = without_query(written)
 
@@ -74,8 +90,12 @@ pub fn fragment(address: Str) -> Text { copy (without_spacing(address).cut('#').
 
 // Decodes each %XX. As in a browser, any other % stands for itself.
 pub fn percent_decoded(text: Str) -> Text {
+  claim if has_plain_bytes(text) { result == text }
+
   var bytes = List<u8>(), at = 0
   while at < text.size {
+    invariant if has_plain_bytes(text) { at <= text.size and bytes == text.bytes[..at] }
+
     if text[at] == '%' and text.bytes.slice(at, at + 3)?.percent_decode() is some([byte]) {
       bytes.push(byte)
       at += 3
@@ -85,6 +105,7 @@ pub fn percent_decoded(text: Str) -> Text {
     }
   }
 
+  prove if has_plain_bytes(text) { bytes == text.bytes }
   system.decode_file_name(bytes)
 }
 
@@ -93,13 +114,21 @@ const scheme_bytes = ascii_set_where(c => c is 'a'..='z' | 'A'..='Z' | '0'..='9'
 
 // Browsers ignore spaces around an address, and tabs and line breaks anywhere in it.
 fn without_spacing(address: Str) -> Text {
+  claim if has_plain_bytes(address) { result == address }
+
   address.trim_chars(spacing).replace("\t", "").replace("\n", "").replace("\r", "")
 }
 
 // Drops the #part too. Browsers take a backslash for a slash.
-fn without_query(address: Str) -> Text { address.cut('#').0.cut('?').0.replace("\\", "/") }
+fn without_query(address: Str) -> Text {
+  claim if has_plain_bytes(address) { result == address }
+
+  address.cut('#').0.cut('?').0.replace("\\", "/")
+}
 
 fn split_scheme(address: Str) -> (Str, Str)? {
+  claim if has_plain_bytes(address) { result is none }
+
   (scheme, rest) = address.cut(':')
   first = try scheme.get(0)
   if not first.is_letter() or scheme.skip(0, scheme_bytes) < scheme.size { return none }
@@ -122,17 +151,76 @@ fn on_another_host(rest: Str) -> Destination {
 
 // Follows a relative path from the folder `start`.
 fn follow(start: [Text], path: Str) -> Destination {
+  claim if has_plain_bytes(path) { is_end_of_walk(start, path.parts('/'), result) }
+
+  walk(start, path.split('/').map(step => percent_decoded(step)))
+}
+
+fn walk(start: [Text], steps: [Text]) -> Destination {
+  require steps.size > 0
+  claim if every step in steps { not step.bytes.has('/') } { is_end_of_walk(start, steps, result) }
+
   var folders = copy start, name = ""
-  steps = path.split('/').list()
   for at, step in steps {
-    decoded = percent_decoded(step)
-    if decoded.has('/') { return :escaped_slash }
-    if decoded == ".." {
-      _ = folders.pop() else return :above_top
-    } else if decoded != "." {
-      if at == steps.size - 1 { name = decoded } else { folders.push(decoded) }
+    invariant if at == steps.size and is_name(steps[at - 1]) {
+      name == steps[at - 1] and folder_after(start, steps[..at - 1]) == some(folders)
+    } else {
+      name.size == 0 and folder_after(start, steps[..at]) == some(folders)
+    }
+
+    if step.has('/') { return :escaped_slash }
+    if step == ".." {
+      _ = folders.pop() else {
+        proof stays_above_top(start, steps, at + 1)
+        proof stays_above_top(start, steps[..steps.size - 1], at + 1)
+        return :above_top
+      }
+    } else if step != "." {
+      if at == steps.size - 1 { name = step } else { folders.push(step) }
     }
   }
 
   :inside(Place { folders, name })
+}
+
+// An address such as ../img/Logo-2.png or /menu/, with no host, escape, query or #part.
+pub spec fn is_plain(address: [u8]) -> Bool {
+  address.size > 0 and has_plain_bytes(address) and not address.starts_with("//")
+}
+
+spec fn has_plain_bytes(text: [u8]) -> Bool {
+  every byte in text {
+    byte is 'a'..='z' | 'A'..='Z' | '0'..='9' | '-' | '_' | '.' | '/'
+  }
+}
+
+// Whether `steps` lead from the folder `start` to `destination`. A last step that's a name is the
+// file's.
+pub spec fn is_end_of_walk(start: [[u8]], steps: [[u8]], destination: Destination) -> Bool {
+  last = steps.last() else return false
+  match folder_after(start, if is_name(last) { steps[..steps.size - 1] } else { steps }) {
+    some(folders) => destination is :inside(place)
+      and place.folders == folders
+      and place.name == if is_name(last) { last } else { [] }
+    none => destination is :above_top
+  }
+}
+
+// Returns none if the steps climb out of the top folder.
+spec fn folder_after(start: [[u8]], steps: [[u8]]) -> [[u8]]? {
+  step = steps.last() else return start
+  folders = try folder_after(start, steps[..steps.size - 1])
+  if step == "." { return folders }
+  if step != ".." { return folders + [step] }
+  if folders.size == 0 { none } else { folders[..folders.size - 1] }
+}
+
+spec fn is_name(step: [u8]) -> Bool { step != "." and step != ".." }
+
+proof fn stays_above_top(start: [[u8]], steps: [[u8]], done: Size) {
+  claim if done <= steps.size and folder_after(start, steps[..done]) is none {
+    folder_after(start, steps) is none
+  }
+
+  if done < steps.size { stays_above_top(start, steps[..steps.size - 1], done) }
 }
