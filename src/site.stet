@@ -61,6 +61,14 @@ spec fn is_working_link(hop: Hop, files: [File], links: [Link]) -> Bool {
 
 // `home` is the home page's address from the top of the folder.
 pub fn Site.of(sources: [Source], home: Str = "/") -> Site {
+  claim are_files_of(result.files, sources)
+  claim are_links_of(result.links, sources)
+  claim catalog.is_target_of(
+    address.resolve(address.base_of("", none), home),
+    paths_of(sources),
+    result.home,
+  )
+
   names = Catalog.of(sources.map(source => copy source.path))
   links = find_links(sources, names)
   files = list_files(sources, links)
@@ -68,6 +76,41 @@ pub fn Site.of(sources: [Source], home: Str = "/") -> Site {
   trails = find_trails(files, links, home_target, ignores_capitals: false)
   laptop_trails = find_trails(files, links, home_target, ignores_capitals: true)
   Site { files, links, home: home_target, trails, laptop_trails }
+}
+
+pub spec fn paths_of(sources: [Source]) -> [Text] { sources.map(source => source.path) }
+
+spec fn are_files_of(files: [File], sources: [Source]) -> Bool {
+  files.size == sources.size and every at, source in sources {
+    files[at].path == source.path
+      and files[at].kind == source.kind
+      and files[at].why_unread == source.why_unread
+  }
+}
+
+// Each address that's found in a file becomes one link, and there are no others.
+spec fn are_links_of(links: [Link], sources: [Source]) -> Bool {
+  (every from, source in sources { references_from(from, links) == scan(source).references })
+    and every link in links { is_followed(link, sources) }
+}
+
+spec fn references_from(from: Int, links: [Link]) -> [Reference] {
+  links.filter(link => link.from == from).map(link => link.reference)
+}
+
+// A link's address is resolved from its own file and looked up among all the files. Its anchor is
+// looked for in the page that it leads to, if that could be read.
+spec fn is_followed(link: Link, sources: [Source]) -> Bool {
+  own = sources.get(link.from) else return false
+  written = link.reference.address
+  destination = address.resolve(address.base_of(own.path, scan(own).base), written)
+  catalog.is_target_of(destination, paths_of(sources), link.target)
+    and link.lacks_anchor
+      == (link.target is :exact(to) | :other_capitals(to)
+        and sources.get(to) is some(other)
+        and other.kind is :page
+        and other.why_unread is none
+        and not scan(other).has_anchor(address.fragment(written)))
 }
 
 pub fn Site.find(self, path: Str) -> Size? { @files.find_where(file => file.path == path) }
@@ -85,11 +128,21 @@ fn scan(source: Source) -> Page {
 }
 
 fn find_links(sources: [Source], names: Catalog) -> List<Link> {
+  proved require names.paths == paths_of(sources)
+  claim are_links_of(result, sources)
+
   scanned = sources.map(source => scan(source))
   var links = List<Link>()
   for from, source in sources {
+    invariant every link in links { link.from < from and is_followed(link, sources) }
+    invariant every done in 0..from { references_from(done, links) == scanned[done].references }
+
     base = address.base_of(source.path, scanned[from].base)
-    for reference in scanned[from].references {
+    for at, reference in scanned[from].references {
+      invariant every link in links { link.from <= from and is_followed(link, sources) }
+      invariant every done in 0..from { references_from(done, links) == scanned[done].references }
+      invariant references_from(from, links) == scanned[from].references[..at]
+
       target = names.locate(address.resolve(base, reference.address))
       lacks_anchor = target.file() is some(to)
         and has_known_anchors(sources[to])
@@ -105,7 +158,7 @@ fn find_links(sources: [Source], names: Catalog) -> List<Link> {
 fn has_known_anchors(source: Source) -> Bool { source.kind is :page and source.why_unread is none }
 
 fn list_files(sources: [Source], links: [Link]) -> List<File> {
-  claim lists_links_out(result, links)
+  claim are_files_of(result, sources) and lists_links_out(result, links)
 
   var files = sources.map(source => File {
     path: source.path,
