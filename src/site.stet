@@ -26,19 +26,33 @@ pub type Site {
   // The trails on a computer that ignores capitals.
   pub readonly laptop_trails: Trails,
 }
-  claim lists_links_out(@files, @links)
+  claim lists_links(@files, @links)
   claim @trails.file_count() == @files.size
   claim @trails.home == if @home is :exact(file) { some(file) } else { none }
   claim are_working_links(@trails.hops, @files, @links)
 
-// Each file has all of its own links, and no others.
-spec fn lists_links_out(files: [File], links: [Link]) -> Bool {
-  (every at, link in links {
-    link.from < files.size and files[link.from].links_out.has(at)
-  })
-    and every number, file in files {
-      every at in file.links_out { at < links.size and links[at].from == number }
-    }
+// Each file has all of its own links, and all that other files have to it, once each and in order.
+spec fn lists_links(files: [File], links: [Link]) -> Bool {
+  (every link in links { link.from < files.size }) and every number, file in files {
+    file.links_out == links_from(number, links) and file.links_in == links_to(number, links)
+  }
+}
+
+pub spec fn links_from(file: Int, links: [Link]) -> [Int] {
+  claim every at in result { 0 <= at < links.size and links[at].from == file }
+  claim every at, link in links {
+    if link.from == file { result.has(at) }
+  }
+
+  range_list(0, links.size).filter(at => links[at].from == file)
+}
+
+pub spec fn links_to(file: Int, links: [Link]) -> [Int] {
+  range_list(0, links.size).filter(
+    at => links[at].from != file
+      and links[at].target is :exact(to) | :other_capitals(to)
+      and to == file
+  )
 }
 
 // Trails are made of all the links that work on a server, and of nothing else.
@@ -158,7 +172,7 @@ fn find_links(sources: [Source], names: Catalog) -> List<Link> {
 fn has_known_anchors(source: Source) -> Bool { source.kind is :page and source.why_unread is none }
 
 fn list_files(sources: [Source], links: [Link]) -> List<File> {
-  claim are_files_of(result, sources) and lists_links_out(result, links)
+  claim are_files_of(result, sources) and lists_links(result, links)
 
   var files = sources.map(source => File {
     path: source.path,
@@ -167,6 +181,8 @@ fn list_files(sources: [Source], links: [Link]) -> List<File> {
   })
 
   for at, link in links {
+    invariant are_files_of(files, sources) and lists_links(files, links[..at])
+
     files[link.from].links_out.push(at)
     if link.target.file() is some(to) and to != link.from { files[to].links_in.push(at) }
   }

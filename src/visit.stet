@@ -32,6 +32,9 @@ pub fn Visit.new(site: Site, file: Size) -> Visit {
       and trails.clicks_in(trail) == fewest
   }
 
+  claim is_permutation(result.details.links_out, site.files[file].links_out)
+  claim is_permutation(result.details.links_in, site.files[file].links_in)
+
   details = Details {
     trail: site.trails.trail_to(file) else site.laptop_trails.trail_to(file),
     links_out: broken_first(site, site.files[file].links_out),
@@ -43,6 +46,8 @@ pub fn Visit.new(site: Site, file: Size) -> Visit {
 }
 
 fn broken_first(site: Site, links: [Size]) -> List<Size> {
+  claim is_permutation(result, links)
+
   links.sorted_by(link => not is_broken(site.links[link]))
 }
 
