@@ -27,9 +27,8 @@ pub type Site {
   pub readonly laptop_trails: Trails,
 }
   claim lists_links(@files, @links)
-  claim @trails.file_count() == @files.size
-  claim @trails.home == if @home is :exact(file) { some(file) } else { none }
-  claim are_working_links(@trails.hops, @files, @links)
+  claim are_trails_of(@trails, @files, @links, @home, ignores_capitals: false)
+  claim are_trails_of(@laptop_trails, @files, @links, @home, ignores_capitals: true)
 
 // Each file has all of its own links, and all that other files have to it, once each and in order.
 spec fn lists_links(files: [File], links: [Link]) -> Bool {
@@ -55,22 +54,38 @@ pub spec fn links_to(file: Int, links: [Link]) -> [Int] {
   )
 }
 
-// Trails are made of all the links that work on a server, and of nothing else.
-spec fn are_working_links(hops: [Hop], files: [File], links: [Link]) -> Bool {
-  (every hop in hops { is_working_link(hop, files, links) }) and every at, link in links {
-    if link.target is :exact(to) and to < files.size and opens(link, files[to]) {
-      any hop in hops { hop.link == at }
+// Trails start at the home page, and are made of all the links that work and of nothing else.
+spec fn are_trails_of(
+  trails: Trails,
+  files: [File],
+  links: [Link],
+  home: Target,
+  ignores_capitals: Bool,
+) -> Bool {
+  trails.file_count() == files.size
+    and trails.home == file_found(home, ignores_capitals)
+    and (every hop in trails.hops {
+      hop.link < links.size and hop_for(hop.link, links[hop.link], files, ignores_capitals) == hop
+    })
+    and every at, link in links {
+      if hop_for(at, link, files, ignores_capitals) is some(hop) { trails.hops.has(hop) }
     }
-  }
 }
 
-spec fn is_working_link(hop: Hop, files: [File], links: [Link]) -> Bool {
-  link = links.get(hop.link) else return false
-  link.from == hop.from
-    and link.target == :exact(hop.to)
-    and hop.is_click == (link.reference.way is :click)
-    and files.get(hop.to) is some(file)
-    and opens(link, file)
+// Returns none if the link doesn't take a visitor to a file.
+spec fn hop_for(at: Size, link: Link, files: [File], ignores_capitals: Bool) -> Hop? {
+  to = try file_found(link.target, ignores_capitals)
+  file = try files.get(to)
+  if link.reference.way is :resource and file.kind is :page { return none }
+  Hop { from: link.from, to, is_click: link.reference.way is :click, link: at }
+}
+
+spec fn file_found(target: Target, ignores_capitals: Bool) -> Size? {
+  match target {
+    :exact(file) => file
+    :other_capitals(file) if ignores_capitals => file
+    else => none
+  }
 }
 
 // `home` is the home page's address from the top of the folder.
@@ -192,8 +207,6 @@ fn list_files(sources: [Source], links: [Link]) -> List<File> {
 
 // A visitor doesn't get to a page that's only named as a resource, as by <link rel=canonical>.
 fn opens(link: Link, file: File) -> Bool {
-  claim result == not (link.reference.way is :resource and file.kind is :page)
-
   match link.reference.way {
     :click | :automatic => true
     :resource => file.kind is not :page
@@ -205,8 +218,7 @@ fn file_served(target: Target, ignores_capitals: Bool) -> Size? {
 }
 
 fn find_trails(files: [File], links: [Link], home: Target, ignores_capitals: Bool) -> Trails {
-  claim result.file_count() == files.size and result.home == file_served(home, ignores_capitals)
-  claim if not ignores_capitals { are_working_links(result.hops, files, links) }
+  claim are_trails_of(result, files, links, home, ignores_capitals)
 
   var hops = List<Hop>()
   for at, link in links {
@@ -216,4 +228,20 @@ fn find_trails(files: [File], links: [Link], home: Target, ignores_capitals: Boo
   }
 
   Trails.find(files.size, file_served(home, ignores_capitals), hops)
+}
+
+// Nothing that a visitor can reach on a server is said to be unreachable on a laptop, or further.
+pub proof fn a_laptop_reaches_as_much(site: Site, trail: [Hop], file: Size) {
+  require site.trails.leads_to(trail, file)
+  claim site.laptop_trails.leads_to(trail, file)
+}
+
+// "The way here only works if capitals are ignored" is never said of a way that works on a server.
+pub proof fn a_laptop_trail_needs_other_capitals(site: Site, trail: [Hop], file: Size) {
+  require file < site.files.size and site.trails.clicks_to(file) is none
+  require site.laptop_trails.leads_to(trail, file)
+  claim site.home is :other_capitals(_)
+    or any hop in trail { site.links[hop.link].target is :other_capitals(_) }
+
+  if site.trails.leads_to(trail, file) { trails.no_trail_is_shorter(site.trails, trail, file) }
 }

@@ -1,7 +1,7 @@
 // A file that's been opened, and where the user is in it.
 import ./filter { is_broken }
 import ./site { Site }
-import ./trails { Hop }
+import ./trails { Hop, Trails }
 
 pub table Direction | title: Str {
   outgoing          | "Links out"
@@ -25,15 +25,7 @@ pub type Visit {
 }
 
 pub fn Visit.new(site: Site, file: Size) -> Visit {
-  // A reachable file is shown with the trail that works on a server.
-  claim if site.trails.clicks_to(file) is some(fewest) {
-    result.details.trail is some(trail)
-      and site.trails.leads_to(trail, file)
-      and trails.clicks_in(trail) == fewest
-  }
-
-  claim is_permutation(result.details.links_out, site.files[file].links_out)
-  claim is_permutation(result.details.links_in, site.files[file].links_in)
+  claim result.file == file and result.is_of(site)
 
   details = Details {
     trail: site.trails.trail_to(file) else site.laptop_trails.trail_to(file),
@@ -43,6 +35,21 @@ pub fn Visit.new(site: Site, file: Size) -> Visit {
 
   direction: Direction = if details.links_out.is_empty() { :incoming } else { :outgoing }
   Visit { file, direction, trail_row: details.trail?.size else 0, details: Frozen.of(details) }
+}
+
+// Whether what's shown of the file is true of `site`.
+pub spec fn Visit.is_of(self, site: Site) -> Bool {
+  file = site.files.get(@file) else return false
+  is_reachable = site.trails.clicks_to(@file) is not none
+  is_shortest(@details.trail, if is_reachable { site.trails } else { site.laptop_trails }, @file)
+    and is_permutation(@details.links_out, file.links_out)
+    and is_permutation(@details.links_in, file.links_in)
+}
+
+spec fn is_shortest(shown: List<Hop>?, among: Trails, file: Size) -> Bool {
+  if file >= among.file_count() { return false }
+  trail = shown else return among.clicks_to(file) is none
+  among.leads_to(trail, file) and among.clicks_to(file) == trails.clicks_in(trail)
 }
 
 fn broken_first(site: Site, links: [Size]) -> List<Size> {
