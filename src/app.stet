@@ -13,20 +13,35 @@ pub type App {
   pub visits: List<Visit> = [],  // the files that were opened, of which the last is on the screen
   pub reread_failure: Text? = none,
 }
+  // The lists are never out of step with the site.
+  claim @picked.value.size == Filter.all.size
+  claim every filter: Filter { @picked.value[Int(filter)] == filter.members(@site) }
 
 pub fn App.new(folder_name: Str, take site: Site) -> App {
+  claim identical(result.site.value, old site) and result.visits.size == 0
+
   picked = Filter.all.map(filter => filter.files(site))
   App { folder_name, site: Frozen.of(site), picked: Frozen.of(picked) }
 }
 
-pub fn App.count(self, filter: Filter) -> Size { @picked.value[Int(filter)].size }
+pub fn App.count(self, filter: Filter) -> Size {
+  claim result == filter.members(@site).size
 
-pub fn App.listed(self) -> [Size] { @picked.value[Int(@filter)] }
+  @picked.value[Int(filter)].size
+}
+
+pub fn App.listed(self) -> [Size] {
+  claim result == @filter.members(@site)
+
+  @picked.value[Int(@filter)]
+}
 
 pub fn App.selected_file(self) -> Size? { @listed().get(@row) }
 
 // The selection stays on its file if the new filter has it.
 pub fn App.choose_filter(edit self, filter: Filter) {
+  claim @filter == filter and identical(@site, old @site)
+
   selected = @selected_file()
   @filter = filter
   @select(selected)
@@ -35,6 +50,9 @@ pub fn App.choose_filter(edit self, filter: Filter) {
 fn App.select(edit self, file: Size?) { @row = @listed().find_where(each => each == file) else 0 }
 
 pub fn App.open(edit self, file: Size) {
+  claim @visits.last()?.file == file
+  claim if (old self).has_current_visits() { @has_current_visits() }
+
   if @visits.last()?.file != file { @visits.push(Visit.new(@site, file)) }
 }
 
@@ -42,6 +60,9 @@ pub fn App.go_back(edit self) { _ = @visits.pop() }
 
 // Files have other numbers in the new site, so they're found again by their paths.
 pub fn App.replace_site(edit self, take site: Site) {
+  claim identical(@site.value, old site) and @filter == old @filter and @reread_failure is none
+  claim @has_current_visits()
+
   var next = App.new(@folder_name, site)
   next.filter = @filter
   if @selected_file() is some(file) { next.select(next.site.find(@site.files[file].path)) }
@@ -50,4 +71,9 @@ pub fn App.replace_site(edit self, take site: Site) {
   }
 
   self = next
+}
+
+// No opened file shows the trail or the links of an earlier reading of the folder.
+spec fn App.has_current_visits(self) -> Bool {
+  every visit in @visits { visit.is_of(@site) }
 }

@@ -29,6 +29,9 @@ pub fn is_broken(link: Link) -> Bool {
 }
 
 pub fn Filter.picks(self, site: Site, file: Size) -> Bool {
+  require file < site.files.size
+  claim result == belongs(self, site, file)
+
   match self {
     :everything => true
     :missing_targets | :missing_anchors | :capitals =>
@@ -39,8 +42,7 @@ pub fn Filter.picks(self, site: Site, file: Size) -> Bool {
 }
 
 pub fn Filter.files(self, site: Site) -> List<Size> {
-  claim every file in result { file < site.files.size }
-  claim every file in 0..site.files.size { result.has(file) == belongs(self, site, file) }
+  claim result == @members(site)
 
   var picked = List<Size>()
   for file in 0..site.files.size {
@@ -50,8 +52,16 @@ pub fn Filter.files(self, site: Site) -> List<Size> {
   picked
 }
 
-// What each filter has to show, in terms of all the site's links.
-spec fn belongs(filter: Filter, site: Site, file: Size) -> Bool {
+// What a filter has to show: the files with its problem, once each and in order.
+pub spec fn Filter.members(self, site: Site) -> [Int] {
+  claim every file in result { 0 <= file < site.files.size }
+  claim every file in 0..site.files.size { result.has(file) == belongs(self, site, file) }
+
+  range_list(0, site.files.size).filter(file => belongs(self, site, file))
+}
+
+// Whether a file has a filter's problem, in terms of all the site's links.
+spec fn belongs(filter: Filter, site: Site, file: Int) -> Bool {
   match filter {
     :everything => true
     :missing_targets => any link in site.links {
@@ -59,7 +69,7 @@ spec fn belongs(filter: Filter, site: Site, file: Size) -> Bool {
     }
     :missing_anchors => any link in site.links { link.from == file and link.lacks_anchor }
     :capitals => any link in site.links { link.from == file and link.target is :other_capitals(_) }
-    :unreachable => file < site.files.size and site.trails.clicks_to(file) is none
+    :unreachable => 0 <= file < site.files.size and site.trails.clicks_to(file) is none
     :unread => site.files.get(file)?.why_unread is not none
   }
 }
