@@ -1,6 +1,6 @@
 // A site's files and the links between them. Each is known by its position in the Site's list.
 import extra/mime
-import ./address
+import ./address { Destination }
 import ./catalog { Catalog, Target }
 import ./folder { Kind, Source }
 import ./page { Page }
@@ -123,17 +123,16 @@ spec fn are_links_of(links: [Link], sources: [Source]) -> Bool {
     and every link in links { is_followed(link, sources) }
 }
 
-spec fn references_from(from: Int, links: [Link]) -> [Reference] {
+pub spec fn references_from(from: Int, links: [Link]) -> [Reference] {
   links.filter(link => link.from == from).map(link => link.reference)
 }
 
 // A link's address is resolved from its own file and looked up among all the files. Its anchor is
 // looked for in the page that it leads to, if that could be read.
-spec fn is_followed(link: Link, sources: [Source]) -> Bool {
+pub spec fn is_followed(link: Link, sources: [Source]) -> Bool {
   own = sources.get(link.from) else return false
   written = link.reference.address
-  destination = address.resolve(address.base_of(own.path, scan(own).base), written)
-  catalog.is_target_of(destination, paths_of(sources), link.target)
+  catalog.is_target_of(destination_of(own, written), paths_of(sources), link.target)
     and link.lacks_anchor
       == (link.target is :exact(to) | :other_capitals(to)
         and sources.get(to) is some(other)
@@ -142,10 +141,14 @@ spec fn is_followed(link: Link, sources: [Source]) -> Bool {
         and not scan(other).has_anchor(address.fragment(written)))
 }
 
+pub spec fn destination_of(own: Source, written: Str) -> Destination {
+  address.resolve(address.base_of(own.path, scan(own).base), written)
+}
+
 pub fn Site.find(self, path: Str) -> Size? { @files.find_where(file => file.path == path) }
 
 // A style sheet is scanned as a page that has only references.
-fn scan(source: Source) -> Page {
+pub fn scan(source: Source) -> Page {
   match source.kind {
     :page => page.scan(mime.decode_web_page_lossy(source.contents, "text/html"))
     :style_sheet => {

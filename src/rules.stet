@@ -1,0 +1,74 @@
+// Rules that span several modules, each proved in one piece from a folder's files to what the
+// screen is given. The program doesn't run any of this.
+import ./address
+import ./app { App }
+import ./catalog { has_exactly, has_loosely, is_target_of, names_for }
+import ./filter { Filter }
+import ./folder { Source }
+import ./reference { Reference }
+import ./site { Link, Site, destination_of, paths_of, scan }
+
+// An address that no file's name matches exactly always gets its own file listed: under Capitals if
+// a name matches with capitals ignored, and otherwise under Missing.
+pub proof fn a_bad_address_is_listed(
+  app: App,
+  sources: [Source],
+  home: Str,
+  file: Size,
+  found: Reference,
+) {
+  require identical(app.site.value, Site.of(sources, home))
+  require file < sources.size and scan(sources[file]).references.has(found)
+  claim if destination_of(sources[file], found.address) is :inside(place)
+      and not has_exactly(paths_of(sources), names_for(place)) {
+    is_alike = has_loosely(paths_of(sources), names_for(place))
+    if app.filter == (if is_alike { :capitals } else { :missing_targets }) {
+      app.listed().has(file)
+    }
+  }
+
+  links = app.site.links
+  becomes_a_link(links, file, found)
+  if links.first_where(each => each.from == file and each.reference == found) is some(link) {
+    prove site.is_followed(link, sources)
+    destination = destination_of(sources[file], found.address)
+    prove is_target_of(destination, paths_of(sources), link.target)
+    if destination is :inside(place) and not has_exactly(paths_of(sources), names_for(place)) {
+      if has_loosely(paths_of(sources), names_for(place)) {
+        prove link.target is :other_capitals(_)
+        prove Filter.capitals.members(app.site).has(file)
+      } else {
+        prove link.target is :missing(_)
+        prove Filter.missing_targets.members(app.site).has(file)
+      }
+    }
+  }
+}
+
+// Unread lists just the files that couldn't be read.
+pub proof fn an_unread_file_is_listed(app: App, sources: [Source], home: Str, file: Size) {
+  require identical(app.site.value, Site.of(sources, home)) and app.filter is :unread
+  require file < sources.size
+  claim app.listed().has(file) == (sources[file].why_unread is not none)
+}
+
+// In a file with no <base>, a plain relative address is called fine only if following it from that
+// file's own folder gives the very name of the file that it's said to lead to.
+pub proof fn a_fine_link_starts_at_its_file(sources: [Source], home: Str, link: Link, to: Size) {
+  require Site.of(sources, home).links.has(link) and link.target == :exact(to)
+  require link.from < sources.size and scan(sources[link.from]).base is none
+  require address.is_plain(link.reference.address) and link.reference.address[0] != '/'
+  claim {
+    own = sources[link.from].path.parts('/')
+    destination = destination_of(sources[link.from], link.reference.address)
+    address.is_end_of_walk(own[..own.size - 1], link.reference.address.parts('/'), destination)
+      and destination is :inside(place)
+      and to < sources.size
+      and names_for(place).has(sources[to].path)
+  }
+}
+
+proof fn becomes_a_link(links: [Link], file: Size, found: Reference) {
+  require site.references_from(file, links).has(found)
+  claim any link in links { link.from == file and link.reference == found }
+}
