@@ -1,0 +1,195 @@
+// Generated sites. A Plan says where each link is meant to lead, and its addresses are written from
+// that. So what the program should find is known without reading or resolving any of them.
+import unicode
+import ./folder { Kind, Source }
+
+pub table Name | path: Str              | kind: Kind {
+  index        | "index.html"           | :page
+  about        | "about.html"           | :page
+  menu         | "my menu/index.html"   | :page
+  cafe         | "my menu/café.html"    | :page
+  docs         | "docs/index.htm"       | :page
+  old_about    | "docs/old/about.html"  | :page
+  main_css     | "css/main.css"         | :style_sheet
+  print_css    | "docs/main.css"        | :style_sheet
+  logo         | "docs/logo.png"        | :other
+  offer        | "my menu/50%20 #1.png" | :other
+}
+
+pub type Spelling =
+  | shortest
+  | by_the_top  // up with .., and down again
+  | from_top
+  | escaped
+  | as_folder  // if it's an index page
+  | as_folder_with_no_slash
+  | capitalized
+  | above_top
+  | on_another_site
+
+pub type Tag = link | frame | picture | link_element | style
+pub type Anchor = no_anchor | own | lost
+
+pub data Written { from: Name, to: Name, spelling: Spelling, tag: Tag, anchor: Anchor }
+
+// A page's <base> is the folder of the file `beside`.
+pub data Base { page: Name, beside: Name, is_on_host: Bool }
+
+pub data Plan {
+  links: List<Written>,
+  absent: List<Name> where it.size <= 2,
+  unread: Name?,
+  bases: List<Base>,
+  home: (Name, Spelling)?,
+}
+
+pub fn Plan.files(self) -> List<Name> { Name.all.filter(name => not @absent.has(name)) }
+
+pub fn Plan.sources(self) -> List<Source> {
+  @files().map(name => Source {
+    path: name.path,
+    kind: name.kind,
+    contents: copy @text_of(name).bytes,
+    why_unread: if @unread == name { "access is denied" } else { none },
+  })
+}
+
+pub fn Plan.home_address(self) -> Text {
+  (name, spelling) = @home else return "/"
+  spell(name, spelling, [])
+}
+
+fn Plan.text_of(self, name: Name) -> Text {
+  if @unread == name { return "" }
+
+  var text = "", start = name.folders()
+  if name.kind is :page {
+    text.add("<p id={name.name}>\n")
+    if @bases.first_where(base => base.page == name) is some(base) {
+      spelling: Spelling = if base.is_on_host { :on_another_site } else { :shortest }
+      text.add("<base href=\"{spell(base.beside, spelling, start)}\">\n")
+      start = base.beside.folders()
+    }
+  }
+
+  // A picture gets its addresses too, which nothing should read.
+  for link in @links.filter(link => link.from == name) {
+    address = spell(link.to, link.spelling, start) + link.fragment()
+    text.add(match link.tag {
+      :style if name.kind is :style_sheet => "@import \"{address}\";\n"
+      _ if name.kind is :style_sheet => "p \{ background: url('{address}') }\n"
+      :link => "<a href=\"{address}\">Go</a>\n"
+      :frame => "<iframe src=\"{address}\"></iframe>\n"
+      :picture => "<img src=\"{address}\">\n"
+      :link_element => "<link href=\"{address}\">\n"
+      :style => "<style>p \{ background: url(\"{address}\") }</style>\n"
+    })
+  }
+
+  text
+}
+
+// The only anchor in a page is its own name.
+fn Written.fragment(self) -> Text {
+  match @anchor {
+    :no_anchor => ""
+    :own => "#{@to.name}"
+    :lost => "#{if @from == @to { "gone" } else { @from.name }}"
+  }
+}
+
+fn Name.steps(self) -> List<Text> { @path.split('/').map(step => copy step) }
+fn Name.folders(self) -> List<Text> { copy @steps()[..@path.count("/")] }
+
+// Writes the address of `name` for a file in the folder `start`.
+fn spell(name: Name, spelling: Spelling, start: [Text]) -> Text {
+  steps = name.steps()
+  var common = 0
+  while common < start.size and start[common] == steps[common] { common += 1 }
+
+  up = "../".repeat(start.size)
+  whole = barely_escaped(name.path)
+  nearest = "../".repeat(start.size - common) + barely_escaped(steps[common..].join("/"))
+  (folder, _) = nearest.cut_text("index.")
+  match spelling {
+    :shortest => nearest
+    :by_the_top => "./{up}{whole}"
+    :from_top => "/{whole}?from=/a/../"
+    :escaped => up + steps.map(step => step.percent_encode()).join("/")
+    :as_folder => "./{folder}"
+    :as_folder_with_no_slash => "./{folder}".trim_suffix("/")
+    :capitalized => up + unicode.upper(whole)
+    :above_top => "../{up}{whole}"
+    :on_another_site => "https://client.example/{whole}"
+  }
+}
+
+fn barely_escaped(path: Str) -> Text { path.replace("%", "%25").replace("#", "%23") }
+
+// The rest is the model: what the program should say of the site.
+
+pub type Outcome = works | needs_other_capitals | missing | unchecked
+
+pub fn Plan.outcome(self, to: Name, spelling: Spelling) -> Outcome {
+  if spelling is :on_another_site { return :unchecked }
+  if spelling is :above_top or @absent.has(to) { return :missing }
+  if spelling is :capitalized { :needs_other_capitals } else { :works }
+}
+
+fn Plan.arrives(self, to: Name, spelling: Spelling, on_laptop: Bool) -> Bool {
+  outcome = @outcome(to, spelling)
+  outcome is :works or (on_laptop and outcome is :needs_other_capitals)
+}
+
+pub fn Plan.links_out(self, name: Name) -> List<Written> {
+  if name.kind is :other or @unread == name or @absent.has(name) { return [] }
+  @links.filter(link => link.from == name)
+}
+
+pub fn Plan.links_in(self, name: Name) -> List<Written> {
+  @files()
+    .flat_map(from => @links_out(from))
+    .filter(link => link.to == name and link.from != name and @arrives(name, link.spelling, true))
+}
+
+pub fn Plan.lacks_anchor(self, link: Written) -> Bool {
+  link.anchor is :lost
+    and link.to.kind is :page
+    and @unread != link.to
+    and @arrives(link.to, link.spelling, on_laptop: true)
+}
+
+// The fewest clicks to each Name, by trying every link as many times as there are files.
+pub fn Plan.clicks(self, on_laptop: Bool) -> List<Int?> {
+  var clicks = List<Int?>.filled(Name.all.size, none)
+  (home, spelling) = @home else (Name.index, Spelling.from_top)
+  if @arrives(home, spelling, on_laptop) { clicks[Int(home)] = 0 }
+
+  links = @files().flat_map(from => @links_out(from))
+  for _ in Name.all {
+    for link in links {
+      before = clicks[Int(link.from)] else continue
+      opens_pages = link.from.kind is :page and link.tag is :link | :frame
+      if @arrives(link.to, link.spelling, on_laptop)
+          and (opens_pages or link.to.kind is not :page) {
+        after = if opens_pages and link.tag is :link { before + 1 } else { before }
+        clicks[Int(link.to)] = min(after, clicks[Int(link.to)] else after)
+      }
+    }
+  }
+
+  clicks
+}
+
+// Whether a file belongs under each filter, in the order of their keys.
+pub fn Plan.filters(self, name: Name) -> List<Bool> {
+  own = @links_out(name)
+  [
+    true,
+    own.any(link => @outcome(link.to, link.spelling) is :missing),
+    own.any(link => @lacks_anchor(link)),
+    own.any(link => @outcome(link.to, link.spelling) is :needs_other_capitals),
+    @clicks(on_laptop: false)[Int(name)] is none,
+    @unread == name,
+  ]
+}
