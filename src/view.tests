@@ -1,5 +1,6 @@
 // A Session runs the view with no terminal.
 import ./folder { Source }
+import ./plans { Name, Plan }
 import ./samples
 
 const down = "\x1b[B"
@@ -21,12 +22,11 @@ fn frame_after(sources: [Source], keys: Str) -> tui.Frame {
 }
 
 // The screen's lines, without their borders and padding.
-fn lines_after(sources: [Source], keys: Str) -> List<Text> {
-  frame_after(sources, keys)
-    .text()
-    .lines()
-    .map(line => line.replace("│", " ").words().list().join(" "))
+fn lines_of(frame: tui.Frame) -> List<Text> {
+  frame.text().lines().map(line => line.replace("│", " ").words().list().join(" "))
 }
+
+fn lines_after(sources: [Source], keys: Str) -> List<Text> { lines_of(frame_after(sources, keys)) }
 
 fn bakery_after(keys: Str) -> List<Text> { lines_after(samples.bakery(), keys) }
 
@@ -100,6 +100,19 @@ test "a missing home page and an unread file are announced" {
     and lines.has("Not read: access is denied.")
 }
 
+test "so is a home page with the wrong capitals, or outside the folder" {
+  sources = samples.sources([("Index.html", "")])
+  expect lines_after(sources, "")[1]
+    == "No home page on a server: Index.html has the wrong capitals."
+  expect wording.home_warning(Site.of(sources, home: "../Index.html"))
+    == "No home page: --home has to be in the folder."
+}
+
+test "a link with the wrong capitals and a missing anchor is told of both" {
+  expect lines_after(samples.sources([("a.html", "<a href=A.html#gone>")]), "")
+    .has("Line 1: A.html#gone → capitals differ from a.html, and no #gone")
+}
+
 const up = "\x1b[A"
 const escape = "\x1b"
 
@@ -154,6 +167,13 @@ test "r reads the folder again, and keeps the user's place" {
     == ["menu/index.html (page)", "Unreachable: no other page or style sheet links here."]
 }
 
+test "once the folder can be read again, the screen stops saying that its results are old" {
+  var app = App.new("bakery", Site.of(samples.bakery())), session = ui.Session.new((80, 24))
+  app.reread_failure = "These are the old results"
+  session.send_keys("r")
+  expect lines_of(render(edit session, edit app)) == bakery_after("r")
+}
+
 test "an opened file that's gone is closed" { expect bakery_after("\rr") == bakery_after("r") }
 
 test "if the folder can't be read again, the screen says that its results are old" {
@@ -175,5 +195,89 @@ test "no keys or clicks break the view, at any size" (choices: List<u8>, columns
     session.send_event(events[Int(choice) % events.size])
     _ = render(edit session, edit app)
     expect app.listed().is_empty() or app.selected_file() is not none
+  }
+}
+
+// A screen that's large enough to cut nothing short.
+type Screen { app: App, session: ui.Session = ui.Session.new((130, 30)) }
+
+fn site_of(plan: Plan) -> Site { Site.of(plan.sources(), plan.home_address()) }
+
+// `plan` is what's in the folder now.
+fn Screen.press(edit self, keys: Str, plan: Plan) -> List<Text> {
+  edit app = @app
+  @session.send_keys(keys, uses_alt: false)
+  lines_of(@session.render((edit provider) => with ui.View = edit provider {
+    show(edit app, () => site_of(plan))
+  }))
+}
+
+fn planned_row(plan: Plan, name: Name) -> Text {
+  clicks = plan.clicks(on_laptop: false)[Int(name)].map(count => "{count}") else "-"
+  filters = plan.filters(name)
+  var tags = List<Str>()
+  for at, tag in ["missing", "anchor", "capitals", "unreachable", "unread"] {
+    if filters[at + 1] { tags.push(tag) }
+  }
+
+  counts = "{plan.links_in(name).size} {plan.links_out(name).size}"
+  copy "{name.path} {counts} {clicks} {tags.join(", ")}".trim()
+}
+
+fn expect_list(lines: [Text], plan: Plan, filter: Filter) {
+  var tabs = List<Text>()
+  for at, title in ["All", "Missing", "Anchors", "Capitals", "Unreachable", "Unread"] {
+    tabs.push("{title} {plan.files().count(name => plan.filters(name)[at])}")
+  }
+
+  expect lines.has(tabs.join(" "))
+  expect lines.any(line => line.starts_with("Not everything could be read"))
+    == plan.files().any(name => plan.unread == name)
+
+  below_titles = lines[(lines.find("File In Out Clicks Problems") else lines.size - 1) + 1..]
+  rows = below_titles[..(below_titles.find("") else 0)]
+  listed = plan.files().filter(name => plan.filters(name)[Int(filter)])
+  expect rows == listed.map(name => planned_row(plan, name))
+}
+
+test "the list is that of a generated site, before and after r" (
+  first: Plan,
+  second: Plan,
+  filter: Filter,
+) {
+  var screen = Screen { app: App.new("site", site_of(first)) }
+  expect_list(screen.press("{Int(filter) + 1}", first), first, filter)
+  expect_list(screen.press("r", second), second, filter)
+}
+
+fn expect_opened(lines: [Text], plan: Plan, name: Name) {
+  expect lines.has("{name.path} ({name.kind.label})")
+  expect lines.has("Links out {plan.links_out(name).size} Links in {plan.links_in(name).size}")
+  expect lines.has("Not read: access is denied.") == (plan.unread == name)
+
+  on_server = plan.clicks(on_laptop: false)[Int(name)]
+  expect lines.any(line => line.starts_with("Unreachable")) == (on_server is none)
+  if (on_server else plan.clicks(on_laptop: true)[Int(name)]) is some(clicks) {
+    title = if on_server is none { "Trail on a laptop" } else { "Shortest trail" }
+    expect lines.any(line => line.contains("{title}: {clicks} click"))
+  } else {
+    expect not lines.any(line => line.contains("Shortest trail") or line.contains("Trail on"))
+  }
+}
+
+test "an opened file is that of a generated site, before and after r" (
+  first: Plan,
+  second: Plan,
+  name: Name,
+) {
+  row = first.files().find(name) else return
+  var screen = Screen { app: App.new("site", site_of(first)) }
+  expect_opened(screen.press(down.repeat(row) + "\r", first), first, name)
+
+  lines = screen.press("r", second)
+  if second.files().has(name) {
+    expect_opened(lines, second, name)
+  } else {
+    expect_list(lines, second, :everything)
   }
 }
