@@ -56,3 +56,77 @@ test "--home names the home page"
   Stdin.after(1s, "q")
   expect main() == 0 and Stdout.out.contains("gone.html is missing")
 }
+
+// A terminal would obey these. The last stands for a byte of a file's name that isn't UTF-8.
+const controls = [
+  "\x1b]0;title\x07",
+  "\x1b[666m",
+  "\x1bc",
+  "\r",
+  "\n",
+  "\t",
+  "\x08",
+  "\x0e",
+  "\x7f",
+  "\u{9b}666m",
+  "\u{2028}",
+  "\u{202e}",
+  "\u{10fe9b}",
+]
+
+// Each control is put between a word and a ~, by which it's told from the program's own output.
+fn expect_no_control(output: [u8], control: Str) {
+  text = output.utf8() else panic("the output isn't UTF-8")
+  expect not text.contains("{control}~")
+  expect text.chars.all(c => c is '\x1b' | '\r' | '\n' or not c.is_unsafe_to_print())
+}
+
+test "control characters in a site never reach the terminal" {
+  run_as_written()
+  control = each(controls)
+  name = "name{control}~.html"
+  escaped = system.encode_file_name(name)?.percent_encode() else panic("it's a valid name")
+  top = "top{control}~"
+  Env.arguments = [top]
+  Fs.write_file("{top}/{name}", `<a href=index.html>`)
+  Fs.write_file("{top}/index.html", concat([
+    "<a href=\"{escaped}\">words{control}~</a>",
+    "<a href=\"address{control}~\">",
+    "<a href=\"{escaped.upper_ascii()}#part{control}~\">",
+  ]))
+
+  // Open index.html, go through its links and open the other file. Then look at its links in.
+  for at, key in ["\r", "\x1b[B", "\r", "\x1b[C", "l", "\x1b[B", "q"] {
+    Stdin.after(1s * (at + 1), key)
+  }
+
+  expect main() == 0
+  expect_no_control(Stdout.out, control)
+  for shown in ["top", "name", "words", "address", "#part"] { expect Stdout.out.contains(shown) }
+}
+
+test "nor do those on the command line" {
+  run_as_written()
+  control = each(controls)
+  Env.arguments = ["site", "--home", "home{control}~"]
+  Stdin.after(1s, "q")
+  _ = main()
+  expect_no_control(Stdout.out, control)
+  expect Stdout.out.contains("No home page")
+
+  Env.arguments = ["gone{control}~"]
+  expect main() == 1 and Log.lines.size == 1
+  expect_no_control(Log.lines[0], control)
+}
+
+test "looking at a site changes nothing on the disk" {
+  run_as_written()
+  before = copy Fs.files
+  Stdin.after(1s, "\rrl23456rq")
+  expect main() == 0 and Fs.files == before and Fs.changes_tried == 0
+}
+
+test "a wrong command line exits with 2" with Env = FakeEnv { arguments: [] } {
+  run_as_written()
+  expect main() == 2
+}
