@@ -54,3 +54,23 @@ test "a folder that isn't there is a failure" {
   run_as_written()
   expect read_all("site") fails io.Error { reason: :missing, .. }
 }
+
+test "whatever fails, each page is read whole, or it or its folder is marked as unread" {
+  paths = ["a.html", "b/c.css", "b/d/e.html"]
+  add_files(paths)
+  sources = simulate(() => read_all("site")) catch _ { return }
+  for path in paths {
+    expect sources.any(source => if source.why_unread is none {
+      source.path == path and source.contents == "text".bytes
+    } else {
+      source.path == path or (source.kind is :folder and path.starts_with(source.path))
+    })
+  }
+}
+
+test "a named pipe is listed as unread, and isn't waited on" {
+  run_as_written()
+  add_files(["index.html"])
+  file_details.make_pipe("site/pipe.html", 0o644)
+  expect unread(read_all("site")) == [("pipe.html", "it isn't an ordinary file")]
+}

@@ -11,6 +11,30 @@ test "links are clicks, frames open by themselves, and the rest is loaded" {
     == ["loads a"]
 }
 
+test "so are the rarer places for an address" {
+  (tag, way) = each(
+    ("<button formaction=a>", "click"),
+    ("<input formaction=a>", "click"),
+    ("<svg><a xlink:href=a>", "click"),
+    ("<frame src=a>", "opens"),
+    ("<embed src=a>", "opens"),
+    ("<script src=a></script>", "loads"),
+    ("<input src=a>", "loads"),
+    ("<audio src=a>", "loads"),
+    ("<source src=a>", "loads"),
+    ("<track src=a>", "loads"),
+    ("<svg><image href=a />", "loads"),
+    ("<svg><script href=a />", "loads"),
+    ("<link imagesrcset='a 2x'>", "loads"),
+    ("<body background=a>", "loads"),
+    ("<table background=a>", "loads"),
+    ("<td background=a>", "loads"),
+    ("<th background=a>", "loads"),
+    ("<meta charset=utf-8><meta name=twitter:image content=a>", "loads"),
+  )
+  expect found(tag) == ["{way} a"]
+}
+
 test "comments, scripts and text hold no links" {
   expect found(`<!-- <a href=a> --><script>"<a href=b>"</script><textarea><a href=c></textarea>`)
     == []
