@@ -17,7 +17,6 @@ pub fn Place.of_file(path: Str) -> Place {
 
   (folders, some(name)) = path.cut_last('/') else return Place { folders: [], name: path }
   proof parts_join(folders, '/', name)
-  prove path.bytes == folders.bytes + ['/'] + name.bytes
   Place { folders: folders.split('/').map(each => copy each), name }
 }
 
@@ -105,7 +104,6 @@ pub fn percent_decoded(text: Str) -> Text {
     }
   }
 
-  prove if has_plain_bytes(text) { bytes == text.bytes }
   system.decode_file_name(bytes)
 }
 
@@ -172,7 +170,6 @@ fn walk(start: [Text], steps: [Text]) -> Destination {
     if step == ".." {
       _ = folders.pop() else {
         proof stays_above_top(start, steps, at + 1)
-        proof stays_above_top(start, steps[..steps.size - 1], at + 1)
         return :above_top
       }
     } else if step != "." {

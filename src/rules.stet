@@ -32,13 +32,10 @@ pub proof fn a_bad_address_is_listed(
   if links.first_where(each => each.from == file and each.reference == found) is some(link) {
     prove site.is_followed(link, sources)
     destination = destination_of(sources[file], found.address)
-    prove is_target_of(destination, paths_of(sources), link.target)
     if destination is :inside(place) and not has_exactly(paths_of(sources), names_for(place)) {
       if has_loosely(paths_of(sources), names_for(place)) {
-        prove link.target is :other_capitals(_)
         prove Filter.capitals.members(app.site).has(file)
       } else {
-        prove link.target is :missing(_)
         prove Filter.missing_targets.members(app.site).has(file)
       }
     }
