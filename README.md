@@ -36,20 +36,44 @@ that only a script, an SVG or a manifest uses is listed as unreachable,** and so
 robots.txt, so look before you delete. NOTES.md has the finer rules.
 
 ## What's proved
-- Once an address has been turned into the names that a server would try, it's called fine exactly
-  when a file has one of those very names. If one matches only with capitals ignored, it's marked as
-  that, and never as fine or missing.
-- Of the links that were found, those that work on a server decide what's reachable. A file is
-  unreachable exactly when no trail of them leads to it from the home page.
-- The trail that's worked out for a reachable file leads there from the home page, and none has fewer
-  clicks.
-- Each filter picks exactly the files that have a link marked with its problem, or that are
-  unreachable or unread.
+The proofs start from the files as they were read and the addresses and anchors that were found in
+them. They end at the lists, counts and trails that the screen is given, at the start and after r.
+They cover the runs that get that far: nothing proves that a damaged file can't stop the program.
+
+- Each address that was found becomes exactly one link, and there are no others. It's resolved from
+  its own file, or from that file's `<base>`.
+- In a file with no `<base>`, a plain address is followed step by step from the file's own folder, or
+  from the top if it starts with `/`. Plain means only ASCII letters, digits and `- _ . /`, with no host.
+- Once an address is resolved to a place in the folder, it's called fine exactly when a file has that
+  very name or is that folder's index page. If not, the file that contains it is listed under
+  Capitals when a name matches with capitals ignored, and otherwise under Missing. Capitals and
+  accents are compared by the Unicode Standard's definitions, on the tables that come with Stet.
+- A link's anchor is looked for in the page that it leads to, if that page could be read.
+- A file is unreachable exactly when no trail of links that work on a server leads to it from the
+  home page.
+- An opened file's trail leads there from the home page, and none has fewer clicks. An unreachable
+  file gets the shortest trail that works on a laptop, if there is one, and that trail has a link or
+  a home page with the wrong capitals.
+- A file's links out are all of its own, and its links in are all that other files have to it, once
+  each. Opening it lists them all.
+- Each filter lists and counts exactly the files that have its problem. Unread has exactly those that
+  were marked as unread.
+- After r, the lists and the opened files are those of the new reading.
 
 ## What's only tested
-Reading the folder, finding addresses and anchors in HTML and CSS, resolving an address from its file
-(compared with a URL library), which names a server tries, which letters are each other's capitals,
-links in, and all that's drawn. Generated sites are checked from their HTML to their filters against
-a plain model, and a script opens a site of 5,000 pages in the built program.
+- Reading the folder, and marking what couldn't be read. That includes a disk that fails partway.
+- Finding addresses and anchors in HTML and CSS, which of them take a click, and whether a `#part`
+  matches an anchor.
+- Where any other address leads, such as one with an escape, a space, an accent, a query, a `#part` or
+  a host, and where a `<base>` or the home page's address does. Short paths are compared with a URL
+  library.
+- The order of an opened file's links, and which of two trails with as many clicks is shown.
+- The keys, and all that's drawn. Control characters in names, addresses, a link's words and the
+  command line are tested never to reach the terminal.
 
+Generated sites have style sheets, pictures, folder addresses, bases, escaped names, unread files and
+other home pages. They're checked from their text to the screen, before and after r, against a plain
+model. A script opens a site of 5,000 pages in the built program.
+
+## What's checked as it runs
 The program can't change your site: the runtime lets it read the folder that you name, and nothing else.
