@@ -2,7 +2,7 @@
 // screen is given. The program doesn't run any of this.
 import ./address
 import ./app { App }
-import ./catalog { has_exactly, has_loosely, is_target_of, names_for }
+import ./catalog { has_exactly, has_loosely, names_for }
 import ./filter { Filter }
 import ./folder { Source }
 import ./reference { Reference }

@@ -37,7 +37,7 @@ spec fn lists_links(files: [File], links: [Link]) -> Bool {
   }
 }
 
-pub spec fn links_from(file: Int, links: [Link]) -> [Int] {
+spec fn links_from(file: Int, links: [Link]) -> [Int] {
   claim every at in result { 0 <= at < links.size and links[at].from == file }
   claim every at, link in links {
     if link.from == file { result.has(at) }
@@ -46,7 +46,7 @@ pub spec fn links_from(file: Int, links: [Link]) -> [Int] {
   range_list(0, links.size).filter(at => links[at].from == file)
 }
 
-pub spec fn links_to(file: Int, links: [Link]) -> [Int] {
+spec fn links_to(file: Int, links: [Link]) -> [Int] {
   range_list(0, links.size).filter(
     at => links[at].from != file
       and links[at].target is :exact(to) | :other_capitals(to)
