@@ -60,6 +60,16 @@ test "a page that isn't UTF-8 is read" {
   }
 }
 
+test "in XHTML, a script that closes itself doesn't hide the rest of the page" {
+  site = site_of([
+    ("a.xhtml", `<html><script src="b.js"/><h1 id="x"/><a href="#x"/><img src="C.png"/></html>`),
+    ("b.js", ""),
+    ("c.png", ""),
+  ])
+  expect site.targets() == [:exact(1), :exact(0), :other_capitals(2)]
+  expect not site.links[1].lacks_anchor
+}
+
 fn Site.clicks(self) -> List<Size?> { List.filled_by(@files.size, file => @trails.clicks_to(file)) }
 
 test "pages that link only to each other are unreachable, and so is what they load" {
