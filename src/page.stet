@@ -3,6 +3,7 @@ import html
 import ./address
 import ./reference { Reference, Way }
 import ./style_sheet
+import ./tokens { Syntax, Tokens }
 
 pub data Page {
   references: List<Reference> = [],
@@ -10,8 +11,8 @@ pub data Page {
   base: Text? = none,  // the address in its first <base href>
 }
 
-pub fn scan(text: Str) -> Page {
-  var page = Page {}, tokens = html.tokenizer(text), line = 1
+pub fn scan(text: Str, syntax: Syntax = :html) -> Page {
+  var page = Page {}, tokens = Tokens.new(text, syntax), line = 1
 
   // The text of a <style> may come in several tokens, so it's gathered until the element ends.
   var style: Text? = none, style_line = 1
@@ -27,11 +28,7 @@ pub fn scan(text: Str) -> Page {
         if tag.name == "a" { open_link = page.first_click(first_added) }
         if tag.name == "img" { page.add_caption(open_link, tag.get("alt") else "") }
         if tag.name is "img" | "br" { page.add_caption(open_link, " ") }
-
-        // In SVG, <style/> is a whole element.
-        if tag.name == "style" and not (tag.foreign and tag.is_self_closing) {
-          (style, style_line) = ("", next_line)
-        }
+        if tag.name == "style" { (style, style_line) = ("", next_line) }
       }
       :text(part) => if edit style is some(css) {
         css.add(part)

@@ -41,6 +41,10 @@ test "comments, scripts and text hold no links" {
   expect found(`<p href=a>url(b)</p><noscript><img src=c></noscript>`) == ["loads c"]
 }
 
+test "in HTML, a script can't close itself" {
+  expect found(`<script src=a /><a href=b></script><a href=c>`) == ["loads a", "click c"]
+}
+
 expect found(`<a href="Q&amp;A.html?a=1&copy=2">`) == ["click Q&A.html?a=1&copy=2"]
 
 test "each address of a srcset is found" {
@@ -80,7 +84,7 @@ test "an anchor is an id or a link's name, with the same capitals" {
 }
 
 test "any text can be scanned" (text: Str) {
-  _ = scan(text)
+  _ = scan(text, each(Syntax.all))
   _ = srcset_addresses(text)
   _ = refresh_address(text)
 }

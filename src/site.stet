@@ -6,6 +6,7 @@ import ./folder { Kind, Source }
 import ./page { Page }
 import ./reference { Reference }
 import ./style_sheet
+import ./tokens { Syntax }
 import ./trails { Hop, Trails }
 
 pub data Link { from: Size, reference: Reference, target: Target, lacks_anchor: Bool }
@@ -150,7 +151,10 @@ pub fn Site.find(self, path: Str) -> Size? { @files.find_where(file => file.path
 // A style sheet is scanned as a page that has only references.
 pub fn scan(source: Source) -> Page {
   match source.kind {
-    :page => page.scan(mime.decode_web_page_lossy(source.contents, "text/html"))
+    :page => {
+      syntax: Syntax = if source.path.lower_ascii().ends_with(".xhtml") { :xhtml } else { :html }
+      page.scan(mime.decode_web_page_lossy(source.contents, "text/html"), syntax)
+    }
     :style_sheet => {
       css = mime.decode_web_page_lossy(source.contents, "text/css")
       Page { references: style_sheet.references(css) }
