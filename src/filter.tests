@@ -27,6 +27,11 @@ test "an address that won't go with the folder is a missing target" {
   expect picked(:missing_targets, sources) == ["a.html"]
 }
 
+test "a url() with a space and no quotes is reported, since browsers don't load it" {
+  sources = samples.sources([("a.css", "p \{ background: url(my cat.png) }"), ("my cat.png", "")])
+  expect picked(:missing_targets, sources) == ["a.css"]
+}
+
 expect picked(:unread, [Source { path: "a/", kind: :folder, why_unread: "denied" }]) == ["a/"]
 
 // A tiny site, whose links are often broken. Page 0 is the home page.
