@@ -5,12 +5,18 @@ import system
 // slash.
 pub data Place { folders: List<Text>, name: Text }
 
+// Why an address can't be trusted to work, whatever files there are.
+pub table Flaw  | explanation: Str {
+  above_top     | "climbs out of the folder"
+  escaped_slash | "%2F isn't a slash on every server"
+  // A file: address, a Windows path or localhost.
+  this_computer | "only works on the author's computer"
+}
+
 pub type Destination =
   | inside(Place)
-  | above_top      // it climbs out of the folder with ..
-  | escaped_slash  // a name in it has %2F, and no file's name has a slash
-  | this_computer  // a file: address, a Windows path or localhost
-  | elsewhere      // another site, a mail address and so on
+  | flawed(Flaw)
+  | elsewhere  // another site, a mail address and so on
 
 pub fn Place.of_file(path: Str) -> Place {
   claim result.folders + [result.name] == path.parts('/')
@@ -70,10 +76,10 @@ pub fn resolve(base: Destination, address: Str) -> Destination {
   written = without_spacing(address)
   path = without_query(written)
 
-  if written.starts_with(`\\`) { return :this_computer }
+  if written.starts_with(`\\`) { return :flawed(:this_computer) }
   if split_scheme(path) is some((scheme, rest)) {
     is_drive = scheme.size == 1
-    if is_drive or scheme.equals_no_case_ascii("file") { return :this_computer }
+    if is_drive or scheme.equals_no_case_ascii("file") { return :flawed(:this_computer) }
     return on_another_host(rest)
   }
 
@@ -144,7 +150,7 @@ fn on_another_host(rest: Str) -> Destination {
     or host == "0.0.0.0"
     or (host.starts_with("127.") and host.bytes.all(c => c.is_digit() or c == '.'))
     or host_and_port.starts_with("[::1]")
-  if is_loopback { :this_computer } else { :elsewhere }
+  if is_loopback { :flawed(:this_computer) } else { :elsewhere }
 }
 
 // Follows a relative path from the folder `start`.
@@ -166,11 +172,11 @@ fn walk(start: [Text], steps: [Text]) -> Destination {
       name.size == 0 and folder_after(start, steps[..at]) == some(folders)
     }
 
-    if step.has('/') { return :escaped_slash }
+    if step.has('/') { return :flawed(:escaped_slash) }
     if step == ".." {
       _ = folders.pop() else {
         proof stays_above_top(start, steps, at + 1)
-        return :above_top
+        return :flawed(:above_top)
       }
     } else if step != "." {
       if at == steps.size - 1 { name = step } else { folders.push(step) }
@@ -199,7 +205,7 @@ pub spec fn is_end_of_walk(start: [[u8]], steps: [[u8]], destination: Destinatio
     some(folders) => destination is :inside(place)
       and place.folders == folders
       and place.name == if is_name(last) { last } else { [] }
-    none => destination is :above_top
+    none => destination is :flawed(:above_top)
   }
 }
 

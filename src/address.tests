@@ -25,13 +25,13 @@ test "an address is tidied as a browser would" {
   expect path_from("a.html", "b.html?next=/c/../d#e/f") == "b.html"
   expect path_from("a.html", "caf%C3%A9%20menu+1.pdf") == "café menu+1.pdf"
   expect path_from("a.html", "100%-off%2") == "100%-off%2"
-  expect from_file("a.html", "b%2fc.html") is :escaped_slash
+  expect from_file("a.html", "b%2fc.html") is :flawed(:escaped_slash)
   expect path_from("a/b.html", "%2e%2E/c:d.html") == "c:d.html"
 }
 
 test "an address can't climb out of the folder, even to come back" {
   expect from_file("a/b.html", each("../../c.html", "/../c.html", "../../site/a/b.html"))
-    is :above_top
+    is :flawed(:above_top)
 }
 
 test "some addresses only work on the author's computer" {
@@ -43,7 +43,7 @@ test "some addresses only work on the author's computer" {
     "//ann@127.0.0.1/a",
     "http://[::1]:80",
   )
-  expect from_file("a.html", address) is :this_computer
+  expect from_file("a.html", address) is :flawed(:this_computer)
 }
 
 test "other sites and schemes are elsewhere" {
@@ -61,7 +61,8 @@ test "other sites and schemes are elsewhere" {
 test "a base is resolved from its page, and one on another host is taken to be this site" {
   base = each("../c/", "/c/other.html", "https://client.example/c/")
   expect resolve(base_of("a/b.html", base), "d.png") == :inside(Place.of_file("c/d.png"))
-  expect resolve(base_of("a.html", "file:///Users/ann/"), each("b.png", "/b.png")) is :this_computer
+  expect resolve(base_of("a.html", "file:///Users/ann/"), each("b.png", "/b.png"))
+    is :flawed(:this_computer)
 }
 
 test "only the path of a base on another host counts" {

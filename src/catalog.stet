@@ -2,16 +2,14 @@
 // disk, so the answer is the same on a laptop that ignores capitals.
 import unicode
 import unicode/forms
-import ./address { Destination, Place }
+import ./address { Destination, Flaw, Place }
 
 // A file is known by its position in the catalog's paths.
 pub type Target =
   | exact(Size)
   | other_capitals(Size)
   | missing(Text)  // the path that was looked for
-  | above_top
-  | escaped_slash
-  | this_computer
+  | flawed(Flaw)
   | elsewhere
 
 // The file that the author meant, even if the link is broken on a server.
@@ -22,7 +20,7 @@ pub fn Target.file(self) -> Size? {
 
   match self {
     :exact(file) | :other_capitals(file) => file
-    :missing(_) | :above_top | :escaped_slash | :this_computer | :elsewhere => none
+    :missing(_) | :flawed(_) | :elsewhere => none
   }
 }
 
@@ -81,9 +79,7 @@ pub fn Catalog.locate(self, destination: Destination) -> Target {
 
   match destination {
     :inside(place) => @find(candidates(place))
-    :above_top => :above_top
-    :escaped_slash => :escaped_slash
-    :this_computer => :this_computer
+    :flawed(flaw) => :flawed(flaw)
     :elsewhere => :elsewhere
   }
 }
@@ -112,9 +108,7 @@ fn Catalog.find(self, wanted: [Text]) -> Target {
 pub spec fn is_target_of(destination: Destination, paths: [Text], target: Target) -> Bool {
   match destination {
     :inside(place) => is_best_match(names_for(place), paths, target)
-    :above_top => target is :above_top
-    :escaped_slash => target is :escaped_slash
-    :this_computer => target is :this_computer
+    :flawed(flaw) => target == :flawed(flaw)
     :elsewhere => target is :elsewhere
   }
 }
@@ -129,7 +123,7 @@ spec fn is_best_match(names: [[u8]], paths: [Text], target: Target) -> Bool {
       and not has_exactly(paths, names)
       and any name in names { letters(name) == letters(paths[file]) }
     :missing(path) => not has_loosely(paths, names) and names.size > 0 and path == names[0]
-    :above_top | :escaped_slash | :this_computer | :elsewhere => false
+    :flawed(_) | :elsewhere => false
   }
 }
 

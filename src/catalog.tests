@@ -72,13 +72,13 @@ test "a file isn't a folder, and no extension is guessed" {
 }
 
 test "an address that leaves the folder matches no file" {
-  expect locate(["a.html"], "../a.html") == :above_top
-  expect locate(["a.html"], "file:///a.html") == :this_computer
+  expect locate(["a.html"], "../a.html") == :flawed(:above_top)
+  expect locate(["a.html"], "file:///a.html") == :flawed(:this_computer)
   expect locate(["a.html"], "https://example.org/a.html") == :elsewhere
 }
 
 test "an escaped slash names no file, even one that has %2F in its name" {
   paths: List<Text> = ["a%2Fb.html", "a/b.html"]
-  expect locate(paths, each("a%2Fb.html", "a%2fb.html")) == :escaped_slash
+  expect locate(paths, each("a%2Fb.html", "a%2fb.html")) == :flawed(:escaped_slash)
   expect locate(paths, "a%252Fb.html") == :exact(0)
 }

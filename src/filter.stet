@@ -14,7 +14,7 @@ pub table Filter  | title: Str    | tag: Str      | description: Str {
 // Whether the link has this filter's problem. One link can have two.
 pub fn Filter.faults(self, link: Link) -> Bool {
   match self {
-    :missing_targets => link.target is :missing(_) | :above_top | :escaped_slash | :this_computer
+    :missing_targets => link.target is :missing(_) | :flawed(_)
     :missing_anchors => link.lacks_anchor
     :capitals => link.target is :other_capitals(_)
     :everything | :unreachable | :unread => false

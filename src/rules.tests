@@ -4,7 +4,7 @@ fn outcome_of(link: Link) -> Outcome {
   match link.target {
     :exact(_) => :works
     :other_capitals(_) => :needs_other_capitals
-    :missing(_) | :above_top | :escaped_slash | :this_computer => :missing
+    :missing(_) | :flawed(_) => :missing
     :elsewhere => :unchecked
   }
 }

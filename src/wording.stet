@@ -20,9 +20,7 @@ pub fn outcome(site: Site, link: Link) -> Text {
       "{what} differ from {path}"
     }
     :missing(path) => "missing: {path}"
-    :above_top => "climbs out of the folder"
-    :escaped_slash => "%2F isn't a slash on every server"
-    :this_computer => "only works on the author's computer"
+    :flawed(flaw) => copy flaw.explanation
     :elsewhere => "outside the site, not checked"
   }
 
@@ -62,7 +60,6 @@ pub fn home_warning(site: Site) -> Text? {
     :other_capitals(file) =>
       "No home page on a server: {site.files[file].path} has the wrong capitals."
     :missing(path) => "No home page: {path} is missing. Name another with --home."
-    :above_top | :escaped_slash | :this_computer | :elsewhere =>
-      "No home page: --home has to be in the folder."
+    :flawed(_) | :elsewhere => "No home page: --home has to be in the folder."
   }
 }
