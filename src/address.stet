@@ -11,6 +11,7 @@ pub table Flaw  | explanation: Str {
   escaped_slash | "%2F isn't a slash on every server"
   // A file: address, a Windows path or localhost.
   this_computer | "only works on the author's computer"
+  unquoted      | "browsers ignore this url() unless it's in quotes"
 }
 
 pub type Destination =

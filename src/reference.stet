@@ -9,9 +9,15 @@ pub table Way | label: Str {
   resource    | "loads"
 }
 
+// What a browser does with an address, given where it's written.
+pub type Handling =
+  | from_base
+  | refused  // it's in a url() that needs quotes and has none
+
 pub data Reference {
   address: Text,
   way: Way,
   line: Int,
+  handling: Handling = :from_base,
   caption: Text = "",  // the words of an <a>, by which a visitor finds it
 }

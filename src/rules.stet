@@ -19,7 +19,7 @@ pub proof fn a_bad_address_is_listed(
 ) {
   require identical(app.site.value, Site.of(sources, home))
   require file < sources.size and scan(sources[file]).references.has(found)
-  claim if destination_of(sources[file], found.address) is :inside(place)
+  claim if destination_of(sources[file], found) is :inside(place)
       and not has_exactly(paths_of(sources), names_for(place)) {
     is_alike = has_loosely(paths_of(sources), names_for(place))
     if app.filter == (if is_alike { :capitals } else { :missing_targets }) {
@@ -31,7 +31,7 @@ pub proof fn a_bad_address_is_listed(
   becomes_a_link(links, file, found)
   if links.first_where(each => each.from == file and each.reference == found) is some(link) {
     prove site.is_followed(link, sources)
-    destination = destination_of(sources[file], found.address)
+    destination = destination_of(sources[file], found)
     if destination is :inside(place) and not has_exactly(paths_of(sources), names_for(place)) {
       if has_loosely(paths_of(sources), names_for(place)) {
         prove Filter.capitals.members(app.site).has(file)
@@ -57,7 +57,7 @@ pub proof fn a_fine_link_starts_at_its_file(sources: [Source], home: Str, link: 
   require address.is_plain(link.reference.address) and link.reference.address[0] != '/'
   claim {
     own = sources[link.from].path.parts('/')
-    destination = destination_of(sources[link.from], link.reference.address)
+    destination = destination_of(sources[link.from], link.reference)
     address.is_end_of_walk(own[..own.size - 1], link.reference.address.parts('/'), destination)
       and destination is :inside(place)
       and to < sources.size

@@ -133,7 +133,7 @@ pub spec fn references_from(from: Int, links: [Link]) -> [Reference] {
 pub spec fn is_followed(link: Link, sources: [Source]) -> Bool {
   own = sources.get(link.from) else return false
   written = link.reference.address
-  catalog.is_target_of(destination_of(own, written), paths_of(sources), link.target)
+  catalog.is_target_of(destination_of(own, link.reference), paths_of(sources), link.target)
     and link.lacks_anchor
       == (link.target is :exact(to) | :other_capitals(to)
         and sources.get(to) is some(other)
@@ -142,8 +142,11 @@ pub spec fn is_followed(link: Link, sources: [Source]) -> Bool {
         and not scan(other).has_anchor(address.fragment(written)))
 }
 
-pub spec fn destination_of(own: Source, written: Str) -> Destination {
-  address.resolve(address.base_of(own.path, scan(own).base), written)
+pub spec fn destination_of(own: Source, found: Reference) -> Destination {
+  match found.handling {
+    :from_base => address.resolve(address.base_of(own.path, scan(own).base), found.address)
+    :refused => :flawed(:unquoted)
+  }
 }
 
 pub fn Site.find(self, path: Str) -> Size? { @files.find_where(file => file.path == path) }
@@ -179,7 +182,11 @@ fn find_links(sources: [Source], names: Catalog) -> List<Link> {
       invariant every done in 0..from { references_from(done, links) == scanned[done].references }
       invariant references_from(from, links) == scanned[from].references[..at]
 
-      target = names.locate(address.resolve(base, reference.address))
+      target = names.locate(match reference.handling {
+        :from_base => address.resolve(base, reference.address)
+        :refused => :flawed(:unquoted)
+      })
+
       lacks_anchor = target.file() is some(to)
         and has_known_anchors(sources[to])
         and not scanned[to].has_anchor(address.fragment(reference.address))

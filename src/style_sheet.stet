@@ -1,5 +1,5 @@
 // Finds the addresses in CSS: those of url(), @import and image-set().
-import ./reference { Reference }
+import ./reference { Handling, Reference }
 
 // `first_line` is the line of its file on which `css` begins.
 pub fn references(css: Str, first_line: Int = 1) -> List<Reference> {
@@ -9,14 +9,14 @@ pub fn references(css: Str, first_line: Int = 1) -> List<Reference> {
 
   while scanner.skip_spaces_and_comments() is some(byte) {
     line = scanner.line
-    var word = "", address: Text? = none
+    var word = "", address: Text? = none, handling = Handling.from_base
     if byte is '"' | '\'' {
       text = scanner.read_string()
       is_in_image_set = functions.last() is some(name) and name.ends_with("image-set")
       if previous_word == "@import" or is_in_image_set { address = text }
     } else if is_word_byte(byte) {
       word = scanner.read_while(is_word_byte).lower_ascii()
-      if word == "url" and scanner.accept('(') { address = scanner.read_url() }
+      if word == "url" and scanner.accept('(') { (address, handling) = scanner.read_url() }
     } else {
       scanner.advance()
       if byte == '(' { functions.push(previous_word) }
@@ -24,7 +24,7 @@ pub fn references(css: Str, first_line: Int = 1) -> List<Reference> {
     }
 
     if address is some(written) and names_a_file(written) {
-      found.push(Reference { address: written, way: :resource, line })
+      found.push(Reference { address: written, way: :resource, line, handling })
     }
 
     previous_word = word
@@ -109,15 +109,18 @@ fn Scanner.read_string(edit self) -> Text {
 }
 
 // Reads what follows "url(".
-fn Scanner.read_url(edit self) -> Text {
+fn Scanner.read_url(edit self) -> (Text, Handling) {
   @skip_spaces()
-  address = if @peek() is some('"' | '\'') {
-    @read_string()
-  } else {
-    copy @read_while(byte => byte != ')').trim()
-  }
+  start = @at
+  is_quoted = @peek() is some('"' | '\'')
+  address = if is_quoted { @read_string() } else { @read_while(needs_no_quotes) }
+  @skip_spaces()
+  if @accept(')') or is_quoted or @peek() is none { return (address, :from_base) }
 
-  @skip_spaces()
+  _ = @read_while(byte => byte != ')')
+  written = @css[start..@at].trim().utf8_lossy()
   _ = @accept(')')
-  address
+  (written, :refused)
 }
+
+fn needs_no_quotes(byte: u8) -> Bool { byte is not 0..=' ' | '"' | '\'' | '(' | ')' | 0x7f }

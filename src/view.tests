@@ -67,6 +67,11 @@ test "so is each kind of address that can't name a file" {
     .has("Line 1: {address} → {why}")
 }
 
+test "so is a url() that needs quotes" {
+  expect lines_after(samples.sources([("a.css", "url( my cat.png )")]), "")
+    .has("Line 1: my cat.png → browsers ignore this url() unless it's in quotes")
+}
+
 test "a name that looks the same is explained" {
   sources = samples.sources([("index.html", "<a href=e%CC%81.pdf>"), ("é.pdf", "")])
   expect lines_after(sources, "")
