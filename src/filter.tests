@@ -27,6 +27,11 @@ test "an address that won't go with the folder is a missing target" {
   expect picked(:missing_targets, sources) == ["a.html"]
 }
 
+test "so is one that only looks like a link to another site" {
+  written = each("https:/example.org/", "https://", "localhost:8000/a.html", "http://localhost./")
+  expect picked(:missing_targets, samples.sources([("a.html", "<a href={written}>")])) == ["a.html"]
+}
+
 test "a url() with a space and no quotes is reported, since browsers don't load it" {
   sources = samples.sources([("a.css", "p \{ background: url(my cat.png) }"), ("my cat.png", "")])
   expect picked(:missing_targets, sources) == ["a.css"]
