@@ -58,6 +58,33 @@ test "other sites and schemes are elsewhere" {
   expect from_file("a.html", address) is :elsewhere
 }
 
+test "a web address goes unchecked only if it has its slashes, and a host that others can reach" {
+  hosts = [
+    ("example.org", true),
+    ("example.org.", true),
+    ("203.0.113.7", true),
+    ("[2001:db8::1]", true),
+    ("", false),
+    ("LocalHost", false),
+    ("localhost.", false),
+    ("shop.localhost", false),
+    ("127.0.0.1", false),
+    ("0.0.0.0", false),
+    ("[::1]", false),
+  ]
+  scheme = each("", "http:", "HTTPS:")
+  slashes = each("", "/", "\\", "//", "///", "/\\")
+  for (host, is_public) in hosts {
+    for user in ["", "ann@"] {
+      for ending in ["", "/", ":8000", ":8000/a.html", "?to=//localhost", "#//example.org"] {
+        address = "{scheme}{slashes}{user}{host}{ending}"
+        is_another_site = is_public and slashes.size >= 2
+        expect (address, from_file("a.html", address) is :elsewhere) == (address, is_another_site)
+      }
+    }
+  }
+}
+
 test "a base is resolved from its page, and one on another host is taken to be this site" {
   base = each("../c/", "/c/other.html", "https://client.example/c/")
   expect resolve(base_of("a/b.html", base), "d.png") == :inside(Place.of_file("c/d.png"))
