@@ -23,6 +23,7 @@
 - The folder is the top of the site, so `/a.html` is looked for there.
 - An address that climbs out of the folder with `..` is a missing target, even if it comes back in. So
   is a `file:` address, a Windows path, a link to localhost, or a path with an escaped slash (%2F).
+- So is a web address that lacks its `//` or its host, such as `https:/example.org` or `example.org:8000`.
 - A `url()` that has a space, a quote or a bracket inside, and no quotes around it, is a missing target
   even if the file is there, since browsers ignore it.
 - A folder's address leads to its index.html, or else its index.htm. No extension is guessed, so

@@ -11,6 +11,8 @@ pub table Flaw  | explanation: Str {
   escaped_slash | "%2F isn't a slash on every server"
   // A file: address, a Windows path or localhost.
   this_computer | "only works on the author's computer"
+  // As in https:/example.org, which an https server takes for a path of its own.
+  no_host       | "doesn't begin with https:// and a host"
   unquoted      | "browsers ignore this url() unless it's in quotes"
 }
 
@@ -60,8 +62,8 @@ pub fn base_of(path: Str, base_href: Str?) -> Destination {
 
   // Another host is taken for the one that will serve this folder, or no link would be checked.
   whole = without_query(without_spacing(written))
-  host_and_path = (split_scheme(whole)?.1 else whole).strip_prefix("//") else return file
-  follow([], host_and_path.cut('/').1 else "")
+  (_, from_top) = split_host(split_scheme(whole)?.1 else whole) else return file
+  follow([], from_top)
 }
 
 // Resolves `address` from `base`, which is that of the file that contains it.
@@ -78,13 +80,8 @@ pub fn resolve(base: Destination, address: Str) -> Destination {
   path = without_query(written)
 
   if written.starts_with(`\\`) { return :flawed(:this_computer) }
-  if split_scheme(path) is some((scheme, rest)) {
-    is_drive = scheme.size == 1
-    if is_drive or scheme.equals_no_case_ascii("file") { return :flawed(:this_computer) }
-    return on_another_host(rest)
-  }
-
-  if path.starts_with("//") { return on_another_host(path) }
+  if split_scheme(path) is some((scheme, rest)) { return with_scheme(scheme.lower_ascii(), rest) }
+  if path.starts_with("//") { return with_scheme("https", path) }
   :inside(place) = base else return base
   if path.is_empty() { return base }
   if path.strip_prefix("/") is some(from_top) { return follow([], from_top) }
@@ -140,18 +137,35 @@ fn split_scheme(address: Str) -> (Str, Str)? {
   (scheme, try rest)
 }
 
-// `rest` is what follows the scheme.
-fn on_another_host(rest: Str) -> Destination {
-  after_slashes = rest.strip_prefix("//") else return :elsewhere
-  (before_at, after_at) = after_slashes.cut('/').0.cut_last('@')
-  host_and_port = (after_at else before_at).lower_ascii()
-  host = host_and_port.cut(':').0
-  is_loopback = host == "localhost"
+// `rest` is what follows the scheme's colon.
+fn with_scheme(scheme: Str, rest: Str) -> Destination {
+  is_drive = scheme.size == 1
+  host = split_host(rest)?.0 else ""
+  if is_drive or scheme == "file" or is_loopback(host) { return :flawed(:this_computer) }
+  if scheme is "http" | "https" and host.is_empty() { return :flawed(:no_host) }
+
+  // A browser takes the host of example.org:8000 for a scheme, as it does the tel of tel:8000.
+  has_port = rest.cut('/').0.parse_digits(10) is not none
+  if has_port and (scheme == "localhost" or scheme.has('.')) { return :flawed(:no_host) }
+  :elsewhere
+}
+
+// Splits //ann@host:8000/path into its host and its path. Browsers pass over any further slashes.
+fn split_host(address: Str) -> (Str, Str)? {
+  if not address.starts_with("//") { return none }
+
+  (authority, path) = address[address.skip(0, "/")..].cut('/')
+  (before_at, after_at) = authority.cut_last('@')
+  host_and_port = after_at else before_at
+  host = host_and_port.strip_prefix("[")?.cut(']').0 else host_and_port.cut(':').0
+  (host, path else "")
+}
+
+fn is_loopback(written: Str) -> Bool {
+  host = written.trim_suffix(".").lower_ascii()
+  host is "localhost" | "0.0.0.0" | "::1"
     or host.ends_with(".localhost")
-    or host == "0.0.0.0"
     or (host.starts_with("127.") and host.bytes.all(c => c.is_digit() or c == '.'))
-    or host_and_port.starts_with("[::1]")
-  if is_loopback { :flawed(:this_computer) } else { :elsewhere }
 }
 
 // Follows a relative path from the folder `start`.

@@ -54,6 +54,8 @@ test "other sites and schemes are elsewhere" {
     "mailto:ann@localhost",
     "data:image/png;base64,AA==",
     "javascript:void(0)",
+    "tel:8000",
+    "whatsapp://",
   )
   expect from_file("a.html", address) is :elsewhere
 }
@@ -93,7 +95,7 @@ test "a base is resolved from its page, and one on another host is taken to be t
 }
 
 test "only the path of a base on another host counts" {
-  in_folder = each("https://host//c/", `https:\\host\c\`, "//host/c/?next=/e/")
+  in_folder = each("https://host//c/", "https:///host/c/", `https:\\host\c\`, "//host/c/?next=/e/")
   expect resolve(base_of("a/b.html", in_folder), "d.png") is :inside(place)
     and place.path() == "c/d.png"
 }

@@ -62,6 +62,7 @@ test "so is each kind of address that can't name a file" {
     ("../a.png", "climbs out of the folder"),
     ("a%2Fb.png", "%2F isn't a slash on every server"),
     ("file:///a.png", "only works on the author's computer"),
+    ("https:/example.org", "doesn't begin with https:// and a host"),
   )
   expect lines_after(samples.sources([("index.html", "<img src={address}>")]), "")
     .has("Line 1: {address} → {why}")
