@@ -60,6 +60,14 @@ test "a page that isn't UTF-8 is read" {
   }
 }
 
+test "a style sheet's @charset is obeyed" {
+  contents = concat([`@charset "utf-8"; /* `, [0xa9], " */ url(café.png)"])
+  site = Site.of(
+    [Source { path: "a.css", kind: :style_sheet, contents }] + samples.sources([("café.png", "")])
+  )
+  expect site.targets() == [:exact(1)]
+}
+
 test "in XHTML, a script that closes itself doesn't hide the rest of the page" {
   site = site_of([
     ("a.xhtml", `<html><script src="b.js"/><h1 id="x"/><a href="#x"/><img src="C.png"/></html>`),
