@@ -68,6 +68,31 @@ test "a style sheet's @charset is obeyed" {
   expect site.targets() == [:exact(1)]
 }
 
+test "each kind of file is read in the encoding that it declares" {
+  encodings: List<(Str, Str, List<u8>)> = [
+    ("UTF-8", "é", [0xc3, 0xa9]),
+    // A file that can say so in ASCII isn't UTF-16, and browsers take it for UTF-8.
+    ("utf-16", "é", [0xc3, 0xa9]),
+    ("iso-8859-1", "Ã©", [0xc3, 0xa9]),
+    ("iso-8859-2", "ł", [0xb3]),
+    ("windows-1251", "ю", [0xfe]),
+    ("Shift_JIS", "表", [0x95, 0x5c]),  // It ends with the byte of a backslash.
+  ]
+  (label, name, encoded) = each(encodings)
+  (path, start, end) = each(
+    ("a.html", "<meta charset={label}><img src='", "'>"),
+    (
+      "a.xhtml",
+      "<?xml version='1.0' encoding='{label}'?><meta charset='koi8-r'/><img src='",
+      "'/>",
+    ),
+    ("a.css", "@charset \"{label}\"; /* <meta charset=koi8-r> */ url('", "')"),
+  )
+  damage: List<u8> = each([], [0x81])
+  contents = concat([start, encoded, end, damage])
+  expect scan(Source { path, kind: folder.kind_of(path), contents }).references[0].address == name
+}
+
 test "in XHTML, a script that closes itself doesn't hide the rest of the page" {
   site = site_of([
     ("a.xhtml", `<html><script src="b.js"/><h1 id="x"/><a href="#x"/><img src="C.png"/></html>`),
