@@ -40,6 +40,8 @@
   Anchors are checked only in pages, and a link with a missing anchor still leads to its page.
 - In counts the links from other files, even with the wrong capitals. Out counts all of a file's links,
   even to other sites. An opened file lists its broken links first.
+- A file is read in the encoding that it declares. One that declares none is read as UTF-8, or as
+  Windows-1252 if it isn't valid UTF-8.
 - An .xhtml page is read as XML, so `<script/>` closes itself. One that isn't well formed isn't reported.
 - A link's line is the one on which its tag begins.
 - Hidden files are listed. A .git folder is one entry, and isn't entered.

@@ -1,7 +1,7 @@
 // A site's files and the links between them. Each is known by its position in the Site's list.
-import extra/mime
 import ./address { Destination }
 import ./catalog { Catalog, Target }
+import ./decoding
 import ./folder { Kind, Source }
 import ./page { Page }
 import ./reference { Reference }
@@ -156,10 +156,10 @@ pub fn scan(source: Source) -> Page {
   match source.kind {
     :page => {
       syntax: Syntax = if source.path.lower_ascii().ends_with(".xhtml") { :xhtml } else { :html }
-      page.scan(mime.decode_web_page_lossy(source.contents, "text/html"), syntax)
+      page.scan(decoding.page_text(source.contents, syntax), syntax)
     }
     :style_sheet => {
-      css = mime.decode_web_page_lossy(source.contents, "text/css")
+      css = decoding.style_sheet_text(source.contents)
       Page { references: style_sheet.references(css) }
     }
     :other | :folder => Page {}
