@@ -20,6 +20,25 @@ test "a page's base applies to all of its addresses, and to no other file's" {
   expect site.targets() == [:exact(1), :exact(0)]
 }
 
+test "a base doesn't apply to an icon in the page itself" {
+  site = site_of([
+    ("a.html", `<base href="/"><svg><symbol id=icon /><use href="#icon"/></svg>`),
+    ("index.html", ""),
+  ])
+  expect site.targets() == [:exact(0)] and not site.links[0].lacks_anchor
+}
+
+test "an empty form or frame doesn't lead to the base's page" {
+  tag = each(`<form action="">`, `<iframe src=""></iframe>`)
+  site = site_of([("index.html", "<base href='old/'>{tag}"), ("old/index.html", "")])
+  expect site.clicks() == [0, none]
+}
+
+test "a base that climbs out of the folder doesn't take an address from the top with it" {
+  site = site_of([("index.html", `<base href="../"><a href="/a.html">`), ("a.html", "")])
+  expect site.targets() == [:exact(1)]
+}
+
 test "links in come from other files, and links out are all that a file has" {
   site = site_of([
     ("a.html", "<a href=#top><a href=b.html><a href=B.html><a href=mailto:ann>"),
