@@ -68,12 +68,15 @@ pub fn base_of(path: Str, base_href: Str?) -> Destination {
 
 // Resolves `address` from `base`, which is that of the file that contains it.
 pub fn resolve(base: Destination, address: Str) -> Destination {
-  claim if base is :inside(place) and is_plain(address) {
-    if address[0] == '/' {
-      is_end_of_walk([], address.bytes[1..].parts('/'), result)
-    } else {
-      is_end_of_walk(place.folders, address.parts('/'), result)
-    }
+  claim if is_plain(address) and address[0] != '/' and base is :inside(place) {
+    is_end_of_walk(place.folders, address.parts('/'), result)
+  }
+
+  // No base moves the top of the site, unless it's on another computer.
+  claim if is_plain(address)
+      and address[0] == '/'
+      and base is not :flawed(:this_computer) | :elsewhere {
+    is_end_of_walk([], address.bytes[1..].parts('/'), result)
   }
 
   written = without_spacing(address)

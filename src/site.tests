@@ -39,6 +39,25 @@ test "a base that climbs out of the folder doesn't take an address from the top 
   expect site.targets() == [:exact(1)]
 }
 
+test "no base changes what a browser finds without looking at it" (steps: List<BaseStep>) {
+  base = each("", "/", "https://host/") + steps.map(step => step.text).join("/")
+  tags = """
+    <a href="/b/"><img src="/gone.png"><a href="https://example.org/"><a href="mailto:ann">
+    <svg><g id=icon /><use href="#icon"/><use xlink:href=" #gone"/><use href=""/></svg>
+    <form action=""><button formaction=""><iframe src=""></iframe><object data=""></object>
+    <img src=""><script src=""></script><link href=""><p style="fill: url(#icon)">
+    """
+  with_base = site_of([("a/index.html", "<base href='{base}'>{tags}"), ("b/index.html", "")])
+  expect with_base.links == site_of([("a/index.html", tags), ("b/index.html", "")]).links
+}
+
+table BaseStep  | text: Str {
+  up            | ".."
+  here          | "."
+  folder        | "b"
+  escaped_slash | "b%2F"
+}
+
 test "links in come from other files, and links out are all that a file has" {
   site = site_of([
     ("a.html", "<a href=#top><a href=b.html><a href=B.html><a href=mailto:ann>"),
