@@ -35,6 +35,8 @@
   unreachable.
 - Links, image maps and forms take a click. Frames, redirects, pictures, scripts and style sheets take
   none. Of trails with as many clicks, the one with the fewest steps is shown.
+- An empty address counts only in a link or an image map. An SVG `<use href="#icon">` means its own
+  page, even if that has a `<base>`.
 - A page that's only named by a `<link>`, as with rel=canonical, isn't reached by it.
 - An anchor is an `id`, or the `name` of an `<a>`, with the same capitals. `#` and `#top` always work.
   Anchors are checked only in pages, and a link with a missing anchor still leads to its page.

@@ -85,9 +85,10 @@ pub fn resolve(base: Destination, address: Str) -> Destination {
   if written.starts_with(`\\`) { return :flawed(:this_computer) }
   if split_scheme(path) is some((scheme, rest)) { return with_scheme(scheme.lower_ascii(), rest) }
   if path.starts_with("//") { return with_scheme("https", path) }
+  if base is :flawed(:this_computer) | :elsewhere { return base }
+  if path.strip_prefix("/") is some(from_top) { return follow([], from_top) }
   :inside(place) = base else return base
   if path.is_empty() { return base }
-  if path.strip_prefix("/") is some(from_top) { return follow([], from_top) }
   follow(place.folders, path)
 }
 

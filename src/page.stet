@@ -1,7 +1,7 @@
 // Finds the addresses and the anchors in HTML.
 import html
 import ./address
-import ./reference { Reference, Way }
+import ./reference { Handling, Reference, Way }
 import ./style_sheet
 import ./tokens { Syntax, Tokens }
 
@@ -84,7 +84,12 @@ fn Page.add_tag(edit self, tag: html.Tag, line: Int) {
     } else if name is "srcset" | "imagesrcset" {
       for each_address in srcset_addresses(value) { @add(each_address, :resource, line) }
     } else if way_of(tag.name, name) is some(way) {
-      @add(value, way, line)
+      is_own_shape = tag.name == "use" and value.trim().starts_with("#")
+
+      // Only a link follows an empty address. A form stays on its page, and the rest load nothing.
+      if not value.is_blank() or tag.name is "a" | "area" {
+        @add(value, way, line, if is_own_shape { :from_own_file } else { :from_base })
+      }
     }
   }
 
@@ -94,6 +99,8 @@ fn Page.add_tag(edit self, tag: html.Tag, line: Int) {
 
 fn Page.add_meta(edit self, tag: html.Tag, line: Int) {
   content = tag.get("content") else return
+  if content.is_blank() { return }
+
   if tag.get("http-equiv") is some(header) and header.equals_no_case_ascii("refresh") {
     if refresh_address(content) is some(target) { @add(target, :automatic, line) }
   } else if (tag.get("property") else tag.get("name")) is some("og:image" | "twitter:image") {
@@ -101,8 +108,8 @@ fn Page.add_meta(edit self, tag: html.Tag, line: Int) {
   }
 }
 
-fn Page.add(edit self, written: Str, way: Way, line: Int) {
-  @references.push(Reference { address: written, way, line })
+fn Page.add(edit self, written: Str, way: Way, line: Int, handling: Handling = :from_base) {
+  @references.push(Reference { address: written, way, line, handling })
 }
 
 fn Page.first_click(self, from: Size) -> Size? {

@@ -35,6 +35,11 @@ test "so are the rarer places for an address" {
   expect found(tag) == ["{way} a"]
 }
 
+test "only a link has an empty address" {
+  expect found(`<a href=""><area href><form action=""><img src=" "><meta name=og:image content="">`)
+    == ["click ", "click "]
+}
+
 test "comments, scripts and text hold no links" {
   expect found(`<!-- <a href=a> --><script>"<a href=b>"</script><textarea><a href=c></textarea>`)
     == []

@@ -12,7 +12,8 @@ pub table Way | label: Str {
 // What a browser does with an address, given where it's written.
 pub type Handling =
   | from_base
-  | refused  // it's in a url() that needs quotes and has none
+  | from_own_file  // whatever its <base> says
+  | refused        // it's in a url() that needs quotes and has none
 
 pub data Reference {
   address: Text,

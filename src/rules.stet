@@ -57,12 +57,23 @@ pub proof fn a_fine_link_starts_at_its_file(sources: [Source], home: Str, link: 
   require address.is_plain(link.reference.address) and link.reference.address[0] != '/'
   claim {
     own = sources[link.from].path.parts('/')
-    destination = destination_of(sources[link.from], link.reference)
+    start = address.base_of(sources[link.from].path, none)
+    destination = address.resolve(start, link.reference.address)
     address.is_end_of_walk(own[..own.size - 1], link.reference.address.parts('/'), destination)
       and destination is :inside(place)
       and to < sources.size
       and names_for(place).has(sources[to].path)
   }
+
+  prove site.is_followed(link, sources)
+  prove link.reference.handling is not :refused
+
+  own = sources[link.from].path.parts('/')
+  start = address.base_of(sources[link.from].path, none)
+  destination = address.resolve(start, link.reference.address)
+  prove start is :inside(from) and from.folders == own[..own.size - 1]
+  prove address.is_end_of_walk(own[..own.size - 1], link.reference.address.parts('/'), destination)
+  prove catalog.is_target_of(destination, paths_of(sources), link.target)
 }
 
 proof fn becomes_a_link(links: [Link], file: Size, found: Reference) {

@@ -143,10 +143,9 @@ pub spec fn is_followed(link: Link, sources: [Source]) -> Bool {
 }
 
 pub spec fn destination_of(own: Source, found: Reference) -> Destination {
-  match found.handling {
-    :from_base => address.resolve(address.base_of(own.path, scan(own).base), found.address)
-    :refused => :flawed(:unquoted)
-  }
+  base_href = if found.handling is :from_own_file { none } else { scan(own).base }
+  if found.handling is :refused { return :flawed(:unquoted) }
+  address.resolve(address.base_of(own.path, base_href), found.address)
 }
 
 pub fn Site.find(self, path: Str) -> Size? { @files.find_where(file => file.path == path) }
@@ -184,6 +183,7 @@ fn find_links(sources: [Source], names: Catalog) -> List<Link> {
 
       target = names.locate(match reference.handling {
         :from_base => address.resolve(base, reference.address)
+        :from_own_file => address.resolve(address.base_of(source.path, none), reference.address)
         :refused => :flawed(:unquoted)
       })
 
