@@ -35,6 +35,11 @@ test "so are the rarer places for an address" {
   expect found(tag) == ["{way} a"]
 }
 
+test "a row's background, a filter's picture and an @import after <!-- are found" {
+  tag = each(`<tr background=a>`, `<svg><feImage href=a />`, `<style><!--@import "a";--></style>`)
+  expect found(tag) == ["loads a"]
+}
+
 test "only a link has an empty address" {
   expect found(`<a href=""><area href><form action=""><img src=" "><meta name=og:image content="">`)
     == ["click ", "click "]
