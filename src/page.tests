@@ -40,6 +40,16 @@ test "a row's background, a filter's picture and an @import after <!-- are found
   expect found(tag) == ["loads a"]
 }
 
+test "each element that the HTML standard gives a background has it found" {
+  name = each("body", "table", "thead", "tbody", "tfoot", "tr", "td", "th")
+  expect found("<{name} background=a>") == ["loads a"]
+}
+
+test "each SVG element that loads a file has it found, by either name for href" {
+  name = each("image", "feImage", "use", "script")
+  expect found("<svg><{name} {each("href", "xlink:href")}=a />") == ["loads a"]
+}
+
 test "only a link has an empty address" {
   expect found(`<a href=""><area href><form action=""><img src=" "><meta name=og:image content="">`)
     == ["click ", "click "]

@@ -10,6 +10,22 @@ test "@import takes a string or a url()" {
     == ["a.css", "b.css", "c.css"]
 }
 
+// What may stand before and between a style sheet's @imports.
+table Filler | text: Str {
+  space      | " "
+  comment    | "/* @import 'no'; */"
+  hide       | "<!--"
+  unhide     | "-->"
+  charset    | `@charset "utf-8";`
+  layers     | "@layer a,b;"
+}
+
+test "nothing that may come before an @import hides it" (gaps: List<List<Filler>>) {
+  written = each(`@import"a"`, `@import 'a' print`, `@import url(a)`)
+  css = gaps.map(gap => gap.map(filler => filler.text).join("") + "{written};").join("")
+  expect addresses(css) == List.filled(gaps.size, copy "a")
+}
+
 test "image-set() takes strings, but its types and a font's formats aren't addresses" {
   expect addresses(`-webkit-image-set("a.avif" type("image/avif"), url(b.png) 2x, "c.png") "d"`)
     == ["a.avif", "b.png", "c.png"]
