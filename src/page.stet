@@ -68,10 +68,12 @@ table way_of(tag: Str, attribute: Str) -> Way? {
   "iframe" or "frame" or "embed"            | "src"                  => :automatic
   "object"                                  | "data"                 => :automatic
   "link" or "use" or "image" or "script"    | "href" or "xlink:href" => :resource
+  "feimage"                                 | "href" or "xlink:href" => :resource
   "img" or "script" or "input"              | "src"                  => :resource
   "video" or "audio" or "source" or "track" | "src"                  => :resource
   "video"                                   | "poster"               => :resource
   "body" or "table" or "td" or "th"         | "background"           => :resource
+  "thead" or "tbody" or "tfoot" or "tr"     | "background"           => :resource
   _                                         | _                      => none
 }
 

@@ -14,6 +14,8 @@ pub fn references(css: Str, first_line: Int = 1) -> List<Reference> {
       text = scanner.read_string()
       is_in_image_set = functions.last() is some(name) and name.ends_with("image-set")
       if previous_word == "@import" or is_in_image_set { address = text }
+    } else if scanner.accept('@') {
+      word = "@" + scanner.read_while(is_word_byte).lower_ascii()
     } else if is_word_byte(byte) {
       word = scanner.read_while(is_word_byte).lower_ascii()
       if word == "url" and scanner.accept('(') { (address, handling) = scanner.read_url() }
@@ -37,7 +39,7 @@ pub fn references(css: Str, first_line: Int = 1) -> List<Reference> {
 fn names_a_file(address: Str) -> Bool { not address.is_blank() and not address.starts_with("#") }
 
 fn is_word_byte(byte: u8) -> Bool {
-  byte is 'a'..='z' | 'A'..='Z' | '0'..='9' | '-' | '_' | '@' | '\\' | 0x80..=0xff
+  byte is 'a'..='z' | 'A'..='Z' | '0'..='9' | '-' | '_' | '\\' | 0x80..=0xff
 }
 
 type Scanner { css: [u8], line: Int, at: Size = 0 }
