@@ -131,6 +131,11 @@ test "each kind of file is read in the encoding that it declares" {
   expect scan(Source { path, kind: folder.kind_of(path), contents }).references[0].address == name
 }
 
+test "a CR alone ends a line" {
+  site = site_of([("a.css", "p \{ content: 'oops\r}\rp \{ background: url(b.png) }")])
+  expect site.links.map(link => link.reference.line) == [3]
+}
+
 test "in XHTML, a script that closes itself doesn't hide the rest of the page" {
   site = site_of([
     ("a.xhtml", `<html><script src="b.js"/><h1 id="x"/><a href="#x"/><img src="C.png"/></html>`),
