@@ -136,6 +136,16 @@ test "a CR alone ends a line" {
   expect site.links.map(link => link.reference.line) == [3]
 }
 
+test "how a file's lines end changes nothing that's found in it" (choices: List<u8>) {
+  lines = [
+    "", "<a href='a", "'>", "<style>", "</style>", "url(b)", "'open", "url('c\\", "<!--", "-->",
+  ]
+  chosen = choices.map(choice => lines[Int(choice) % lines.size])
+  path = each("a.html", "a.xhtml", "a.css")
+  expect site_of([(path, chosen.join(each("\r", "\r\n")))]).links
+    == site_of([(path, chosen.join("\n"))]).links
+}
+
 test "in XHTML, a script that closes itself doesn't hide the rest of the page" {
   site = site_of([
     ("a.xhtml", `<html><script src="b.js"/><h1 id="x"/><a href="#x"/><img src="C.png"/></html>`),
