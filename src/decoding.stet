@@ -4,12 +4,17 @@ import ./tokens { Syntax }
 
 pub fn page_text(contents: [u8], syntax: Syntax) -> Text {
   content_type = if syntax is :xhtml { "application/xhtml+xml" } else { "text/html" }
-  mime.decode_web_page_lossy(contents, content_type)
+  text_of(contents, content_type)
 }
 
 pub fn style_sheet_text(contents: [u8]) -> Text {
   content_type = css_charset(contents).map(label => "text/css; charset={label}") else "text/css"
-  mime.decode_web_page_lossy(contents, content_type)
+  text_of(contents, content_type)
+}
+
+// Each line ends with LF, however it ended in the file.
+fn text_of(contents: [u8], content_type: Str) -> Text {
+  mime.decode_web_page_lossy(contents, content_type).replace("\r\n", "\n").replace("\r", "\n")
 }
 
 // Browsers only obey an @charset that comes first, and is spelled just so.
