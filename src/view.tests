@@ -134,6 +134,13 @@ test "opening a file shows the shortest trail to it" {
     == ["start index.html", "loads line 1 → css/main.css", "loads line 1 → img/paper.png"]
 }
 
+test "a step of a trail keeps the name of its file" {
+  path = "services/web-design/portfolio/2019/bakery.html"
+  sources =
+    samples.sources([("index.html", "<a href={path}>Read the bakery case study"), (path, "")])
+  expect lines_after(sources, "{down}\r")[4].ends_with("/2019/bakery.html")
+}
+
 test "an unreachable file has no trail, unless one works on a laptop" {
   expect bakery_after("5{down}\r")[2].starts_with("Unreachable: there are links here")
   expect not bakery_after("5{down}\r").has("start index.html")
