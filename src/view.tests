@@ -141,6 +141,29 @@ test "a step of a trail keeps the name of its file" {
   expect lines_after(sources, "{down}\r")[4].ends_with("/2019/bakery.html")
 }
 
+type Depth = Int where 0 <= it <= 30
+type Columns = Int where 60 <= it <= 140
+
+test "each row of a trail names its file, however deep that is" (depth: Depth, columns: Columns) {
+  top = each("folder/", "資料/").repeat(depth)
+  words = each("", "Go", "many words ".repeat(9), "言葉".repeat(9))
+  sources = samples.sources([
+    ("{top}a.html", "<a href=b.html#gone>{words}"),
+    ("{top}b.html", "<a href=C.html>{words}"),
+    ("{top}c.html", "<img src=d.png>"),
+    ("{top}d.png", ""),
+  ])
+
+  var app = App.new("site", Site.of(sources, "{top}a.html"))
+  var session = ui.Session.new((columns, 40))
+  app.open(3)
+  lines = lines_of(render(edit session, edit app))
+  start = lines.find_where(line => line.starts_with("start ")) else panic("there's a trail")
+  for row, name in ["a.html", "b.html", "c.html", "d.png"] {
+    expect lines[start + row].ends_with(name)
+  }
+}
+
 test "an unreachable file has no trail, unless one works on a laptop" {
   expect bakery_after("5{down}\r")[2].starts_with("Unreachable: there are links here")
   expect not bakery_after("5{down}\r").has("start index.html")
