@@ -46,10 +46,12 @@ fn trail_panel(site: Site, edit visit: Visit) -> Size? {
 
 fn start_row(site: Site, visit: Visit) {
   home = visit.file_on_trail(0) else panic("there's a trail")
-  ui.label("start  {site.files[home].path}")
+  path_label(site.files[home].path, before: "start  ")
 }
 
-fn hop_row(site: Site, link: Link) { ui.label(wording.step(site, link), style: link_style(link)) }
+fn hop_row(site: Site, link: Link) {
+  path_label(wording.outcome(site, link), before: wording.step(link), style: link_style(link))
+}
 
 fn direction_tabs(edit visit: Visit) {
   titles = Direction.all.map(direction => "{direction.title} {visit.links(direction).size}")

@@ -33,12 +33,12 @@ pub fn whole_link(site: Site, link: Link) -> Text {
   "Line {link.reference.line}: {link.reference.address} → {outcome(site, link)}"
 }
 
-// One step of a trail. Its line is in the file of the step before.
-pub fn step(site: Site, link: Link) -> Text {
+// How a step of a trail is taken. Its line is in the file of the step before.
+pub fn step(link: Link) -> Text {
   caption = unicode.truncate(link.reference.caption.words().list().join(" "), caption_columns)
   place = "line {link.reference.line}"
   what = if caption.is_empty() { place } else { "“{caption}”, {place}" }
-  "{link.reference.way.label}  {what} → {outcome(site, link)}"
+  "{link.reference.way.label}  {what} → "
 }
 
 pub fn unreachable(site: Site, file: Size) -> Str {
