@@ -175,6 +175,7 @@ fn is_loopback(written: Str) -> Bool {
 // Follows a relative path from the folder `start`.
 fn follow(start: [Text], path: Str) -> Destination {
   claim if has_plain_bytes(path) { is_end_of_walk(start, path.parts('/'), result) }
+  claim result is not :elsewhere
 
   walk(start, path.split('/').map(step => percent_decoded(step)))
 }
@@ -182,6 +183,7 @@ fn follow(start: [Text], path: Str) -> Destination {
 fn walk(start: [Text], steps: [Text]) -> Destination {
   require steps.size > 0
   claim if every step in steps { not step.bytes.has('/') } { is_end_of_walk(start, steps, result) }
+  claim result is not :elsewhere
 
   var folders = copy start, name = ""
   for at, step in steps {
