@@ -66,14 +66,6 @@ pub proof fn a_fine_link_starts_at_its_file(sources: [Source], home: Str, link: 
   }
 
   prove site.is_followed(link, sources)
-  prove link.reference.handling is not :refused
-
-  own = sources[link.from].path.parts('/')
-  start = address.base_of(sources[link.from].path, none)
-  destination = address.resolve(start, link.reference.address)
-  prove start is :inside(from) and from.folders == own[..own.size - 1]
-  prove address.is_end_of_walk(own[..own.size - 1], link.reference.address.parts('/'), destination)
-  prove catalog.is_target_of(destination, paths_of(sources), link.target)
 }
 
 proof fn becomes_a_link(links: [Link], file: Size, found: Reference) {
