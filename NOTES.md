@@ -6,7 +6,25 @@
   on the laptop, so that nobody takes it for a leftover.
 - **Does `<base href>` count?** The spec resolves addresses from the file that contains them. We
   resolve a page's `<base>` from the page, and its other addresses from that, as a browser does.
-  A base on another host is taken for the host that will serve this folder.
+  A base on another host is taken for the host that will serve this folder. So a leftover base on a
+  staging host isn't reported, and with `https://ann.example/bakery/` every relative link is missing.
+- **Should the user be able to name the site's own address?** Today `https://client.example/About.html`
+  is another site. Its capitals aren't checked, and a file that's only linked that way is unreachable.
+  An option for the address would settle that, and the two cases above.
+- **Should .php and .shtml pages be listed under Unread?** Today they're plain files. Their links
+  aren't checked, the screen says "No problems", and what only they use is unreachable. Listing them
+  would warn of that, but a site that has one would always show the warning.
+- **Should more be read?** A bad address goes unreported, and a file that only it names is unreachable,
+  if it's in an SVG file, a manifest, a script, `data-src`, `srcdoc`, `cite`, `<param>`, an SVG attribute
+  such as `fill`, a comment (as for old IE, or a server's includes), or a `<meta>` other than a redirect,
+  og:image and twitter:image. The #part of `icons.svg#cart` isn't checked either.
+- **Is a link to a symbolic link fine?** We say yes, even if that leads nowhere, and list the symbolic
+  link under Unread. The page could be listed under Missing too.
+- **Do hosts such as shop.test, shop.local and 192.168.1.4 only work on the laptop?** We take them for
+  other sites, since a client's intranet may use them. They could be reported as localhost is.
+- **Is STRASSE the capitals of straße?** We match letter for letter, in no language's special way. So
+  that link, or one with I for a dotless ı, is under Missing and not Capitals, and nothing is said to
+  link to the file.
 
 ## Rules that must always hold
 1. An address is resolved from the file that contains it, so a style sheet's pictures are looked for
@@ -29,17 +47,16 @@
 - A folder's address leads to its index.html, or else its index.htm. No extension is guessed, so
   `about` doesn't find about.html.
 - A name that differs only in how its accents are encoded is reported with the wrong capitals.
-- Capitals are matched letter for letter, in no language's special way. So STRASSE for straße, or I for
-  a dotless ı, is reported as a missing target.
 - If the home page is missing or has the wrong capitals, the screen says so and every file is
   unreachable.
 - Links, image maps and forms take a click. Frames, redirects, pictures, scripts and style sheets take
   none. Of trails with as many clicks, the one with the fewest steps is shown.
 - An empty address counts only in a link or an image map. An SVG `<use href="#icon">` means its own
   page, even if that has a `<base>`.
-- A page that's only named by a `<link>`, as with rel=canonical, isn't reached by it.
+- A page that's only named by a `<link>`, as with rel=canonical or next, isn't reached by it.
 - An anchor is an `id`, or the `name` of an `<a>`, with the same capitals. `#` and `#top` always work.
   Anchors are checked only in pages, and a link with a missing anchor still leads to its page.
+- The links and anchors inside a `<template>` count, as if a script had put it in the page.
 - In counts the links from other files, even with the wrong capitals. Out counts all of a file's links,
   even to other sites. An opened file lists its broken links first.
 - A file is read in the encoding that it declares. One that declares none is read as UTF-8, or as

@@ -32,8 +32,9 @@ Missing, Anchors and Capitals list the files that *contain* a bad link, since th
 edit. Unread lists what couldn't be checked.
 
 Only HTML (.html, .htm, .xhtml) and CSS are read, and links to other sites aren't tried. **A file
-that only a script, an SVG or a manifest uses is listed as unreachable,** and so is one such as
-robots.txt, so look before you delete. NOTES.md has the finer rules.
+that only a script, a PHP page, an SVG or a manifest uses is listed as unreachable.** So is one that's
+only linked by its full https:// address, and one such as robots.txt, so look before you delete.
+NOTES.md has the finer rules.
 
 ## What's proved
 The proofs start from the files as they were read and the addresses and anchors that were found in
@@ -41,16 +42,17 @@ them. They end at the lists, counts and trails that the screen is given, at the 
 They cover the runs that get that far: nothing proves that a damaged file can't stop the program.
 
 - Each address that was found becomes exactly one link, and there are no others. It's resolved from
-  its own file, or from that file's `<base>`.
+  its own file or from that file's `<base>`, unless it's a `url()` that was found to need quotes.
 - In a file with no `<base>`, a plain address is followed step by step from the file's own folder, or
   from the top if it starts with `/`. Plain means only ASCII letters, digits and `- _ . /`, with no host.
 - Once an address is resolved to a place in the folder, it's called fine exactly when a file has that
   very name or is that folder's index page. If not, the file that contains it is listed under
   Capitals when a name matches with capitals ignored, and otherwise under Missing. Capitals and
   accents are compared by the Unicode Standard's definitions, on the tables that come with Stet.
+  A symbolic link counts as a file, even if it leads nowhere.
 - A link's anchor is looked for in the page that it leads to, if that page could be read.
 - A file is unreachable exactly when no trail of links that work on a server leads to it from the
-  home page.
+  home page. Naming a page in a `<link>` or as a picture doesn't lead to it.
 - An opened file's trail leads there from the home page, and none has fewer clicks. An unreachable
   file gets the shortest trail that works on a laptop, if there is one, and that trail has a link or
   a home page with the wrong capitals.
@@ -58,18 +60,18 @@ They cover the runs that get that far: nothing proves that a damaged file can't 
   each. Opening it lists them all.
 - Each filter lists and counts exactly the files that have its problem. Unread has exactly those that
   were marked as unread.
-- After r, the lists and the opened files are those of the new reading.
+- After r, the lists and any file that's still open are those of the new reading.
 
 ## What's only tested
 - Reading the folder, and marking what couldn't be read. That includes a disk that fails partway.
-- Finding addresses and anchors in HTML and CSS, which of them take a click, and whether a `#part`
-  matches an anchor.
+- Decoding HTML, XHTML and CSS, and finding the addresses and anchors in them. That includes which
+  addresses take a click, ignore a `<base>` or need quotes, and whether a `#part` matches an anchor.
 - Where any other address leads, such as one with an escape, a space, an accent, a query, a `#part` or
   a host, and where a `<base>` or the home page's address does. Short paths are compared with a URL
   library.
 - The order of an opened file's links, and which of two trails with as many clicks is shown.
-- The keys, and all that's drawn. Control characters in names, addresses, a link's words and the
-  command line are tested never to reach the terminal.
+- The keys, keeping your place after r, and all that's drawn. Control characters in names, addresses,
+  a link's words and the command line are tested never to reach the terminal.
 
 Generated sites have style sheets, pictures, folder addresses, bases, escaped names, unread files and
 other home pages. They're checked from their text to the screen, before and after r, against a plain
