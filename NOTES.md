@@ -1,31 +1,5 @@
 # Notes
 
-## Open questions about the spec
-- **Does a link with the wrong capitals lead to its file?** We say no, since it fails on the client's
-  server. A file that only such links reach is unreachable, and opening it shows the trail that works
-  on the laptop, so that nobody takes it for a leftover.
-- **Does `<base href>` count?** The spec resolves addresses from the file that contains them. We
-  resolve a page's `<base>` from the page, and its other addresses from that, as a browser does.
-  A base on another host is taken for the host that will serve this folder. So a leftover base on a
-  staging host isn't reported, and with `https://ann.example/bakery/` every relative link is missing.
-- **Should the user be able to name the site's own address?** Today `https://client.example/About.html`
-  is another site. Its capitals aren't checked, and a file that's only linked that way is unreachable.
-  An option for the address would settle that, and the two cases above.
-- **Should .php and .shtml pages be listed under Unread?** Today they're plain files. Their links
-  aren't checked, the screen says "No problems", and what only they use is unreachable. Listing them
-  would warn of that, but a site that has one would always show the warning.
-- **Should more be read?** A bad address goes unreported, and a file that only it names is unreachable,
-  if it's in an SVG file, a manifest, a script, `data-src`, `srcdoc`, `cite`, `<param>`, an SVG attribute
-  such as `fill`, a comment (as for old IE, or a server's includes), or a `<meta>` other than a redirect,
-  og:image and twitter:image. The #part of `icons.svg#cart` isn't checked either.
-- **Is a link to a symbolic link fine?** We say yes, even if that leads nowhere, and list the symbolic
-  link under Unread. The page could be listed under Missing too.
-- **Do hosts such as shop.test, shop.local and 192.168.1.4 only work on the laptop?** We take them for
-  other sites, since a client's intranet may use them. They could be reported as localhost is.
-- **Is STRASSE the capitals of straße?** We match letter for letter, in no language's special way. So
-  that link, or one with I for a dotless ı, is under Missing and not Capitals, and nothing is said to
-  link to the file.
-
 ## Rules that must always hold
 1. An address is resolved from the file that contains it, so a style sheet's pictures are looked for
    from the style sheet, and not from the page that uses it.
@@ -39,6 +13,7 @@
 
 ## Other rules
 - The folder is the top of the site, so `/a.html` is looked for there.
+- A page's `<base href>` is resolved from the page, and its other addresses from that, as in a browser.
 - An address that climbs out of the folder with `..` is a missing target, even if it comes back in. So
   is a `file:` address, a Windows path, a link to localhost, or a path with an escaped slash (%2F).
 - So is a web address that lacks its `//` or its host, such as `https:/example.org` or `example.org:8000`.
@@ -46,6 +21,8 @@
   even if the file is there, since browsers ignore it.
 - A folder's address leads to its index.html, or else its index.htm. No extension is guessed, so
   `about` doesn't find about.html.
+- A link with the wrong capitals doesn't make its file reachable. Opening a file that only such links
+  reach shows the trail that works on a laptop, so that nobody takes it for a leftover.
 - A name that differs only in how its accents are encoded is reported with the wrong capitals.
 - If the home page is missing or has the wrong capitals, the screen says so and every file is
   unreachable.

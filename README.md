@@ -31,9 +31,21 @@ img/team.svg                          1     0      - unreachable
 Missing, Anchors and Capitals list the files that *contain* a bad link, since those are the ones to
 edit. Unread lists what couldn't be checked.
 
-Only HTML (.html, .htm, .xhtml) and CSS are read, and links to other sites aren't tried. **A file
-that only a script, a PHP page, an SVG or a manifest uses is listed as unreachable.** So is one that's
-only linked by its full https:// address, and one such as robots.txt, so look before you delete.
+## Limits
+**Look before you delete an unreachable file.** It may be one such as robots.txt, or be named in a
+place that isn't checked.
+
+- Only HTML (.html, .htm, .xhtml) and CSS are read. Addresses aren't looked for in a script, a PHP
+  page, an SVG file, a manifest or a comment. Nor are they in `data-` attributes, `srcdoc`, `cite`,
+  `<param>`, an SVG attribute such as `fill`, or a `<meta>` other than a redirect, og:image and
+  twitter:image. The #part of `icons.svg#cart` isn't checked.
+- Links to other sites aren't tried, and a full address on the site's own host counts as one of them.
+- A `<base>` on a public host is taken for the host that will serve the folder. So one that's left on a
+  staging host isn't reported, and with `https://ann.example/bakery/` relative links are looked for in
+  a folder called bakery.
+- A link to a symbolic link is called fine, even if that leads nowhere. Unread warns of it.
+- Capitals are matched letter for letter, so STRASSE for straße is under Missing, and not Capitals.
+
 NOTES.md has the finer rules.
 
 ## What's proved
