@@ -1,7 +1,10 @@
 // A Session runs the view with no terminal.
+import system { FakeDisk }
 import ./folder { Source }
 import ./plans { Name, Plan }
 import ./samples
+
+with Fs, Disk, FileInfo, FileControl = FakeDisk.new()
 
 const down = "\x1b[B"
 const right = "\x1b[C"
@@ -117,6 +120,30 @@ test "so is a home page with the wrong capitals, or outside the folder" {
 test "a link with the wrong capitals and a missing anchor is told of both" {
   expect lines_after(samples.sources([("a.html", "<a href=A.html#gone>")]), "")
     .has("Line 1: A.html#gone → capitals differ from a.html, and no #gone")
+}
+
+// Takes each file's path and contents, and reads them back as the program does.
+fn from_disk(files: [(Str, Str)]) -> List<Source> {
+  run_as_written()
+  for (path, text) in files { Fs.write_file("site/{path}", text) }
+  folder.read_all("site")
+}
+
+test "a PHP page is listed as unread, and links to it count as they do to any file" {
+  sources = from_disk([
+    ("index.html", `<a href="contact.php#form">c</a><img src="captcha.PHP">`),
+    ("contact.php", `<img src="Map.png">`),
+    ("captcha.PHP", ""),
+    ("map.png", ""),
+  ])
+  expect lines_after(sources, "6")[1..3] == [
+    "Not everything could be read, so some results may be wrong. See Unread.",
+    "All 4 Missing 0 Anchors 0 Capitals 0 Unreachable 1 Unread 2",
+  ]
+  expect lines_after(sources, "6")[6..9]
+    == ["captcha.PHP 1 0 0 unread", "contact.php 1 0 1 unread", ""]
+  expect lines_after(sources, "6").has("Not read: a server builds it, so its links aren't checked.")
+  expect lines_after(sources, "5")[6..8] == ["map.png 0 0 - unreachable", ""]
 }
 
 const up = "\x1b[A"
