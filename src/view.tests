@@ -146,6 +146,45 @@ test "a PHP page is listed as unread, and links to it count as they do to any fi
   expect lines_after(sources, "5")[6..8] == ["map.png 0 0 - unreachable", ""]
 }
 
+// What should be said of a file that's reachable, and has a broken link in it.
+table Ending | text: Str       | tag: Str {
+  html       | ".html"         | "missing"
+  htm        | ".htm"          | "missing"
+  xhtml      | ".xhtml"        | "missing"
+  css        | ".css"          | "missing"
+  php        | ".php"          | "unread"
+  phtml      | ".phtml"        | "unread"
+  shtml      | ".shtml"        | "unread"
+  asp        | ".asp"          | "unread"
+  aspx       | ".aspx"         | "unread"
+  jsp        | ".jsp"          | "unread"
+  cfm        | ".cfm"          | "unread"
+  picture    | ".png"          | ""
+  no_dot     | "-php"          | ""
+  in_folder  | ".php/download" | ""
+}
+
+test "no page with a broken link has no problems, whatever it's called" (
+  inner: Ending?,
+  capitals: [Bool; 16],
+) {
+  ending = each(Ending.all)
+  var name = each("", "a", "b/c") + (inner?.text else "")
+  for at, byte in ending.text.bytes {
+    name.push(if capitals[at] { byte.upper_ascii() } else { byte })
+  }
+
+  sources = from_disk([
+    ("index.html", "<a href=z/{name}>"),
+    ("z/{name}", "<style>p \{ background: url(/gone.png) }</style>"),
+  ])
+  lines = lines_after(sources, down)
+  links_out = if ending.tag == "missing" { 1 } else { 0 }
+  expect lines.any(line => line.ends_with(" 1 {links_out} 1 {ending.tag}".trim_end()))
+  expect lines.has("No problems.") == ending.tag.is_empty()
+  expect lines[1].starts_with("Not everything could be read") == (ending.tag == "unread")
+}
+
 const up = "\x1b[A"
 const escape = "\x1b"
 
