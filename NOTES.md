@@ -10,6 +10,7 @@
 5. The trail that I'm shown really leads from the home page to the file, and none has fewer clicks.
 6. A filter never hides a file that has its problem, and I'm told of any page that couldn't be read.
 7. Looking at my site never changes it.
+8. A page whose links weren't checked is never said to have no problems.
 
 ## Other rules
 - The folder is the top of the site, so `/a.html` is looked for there.
@@ -40,6 +41,8 @@
   Windows-1252 if it isn't valid UTF-8.
 - An .xhtml page is read as XML, so `<script/>` closes itself. One that isn't well formed isn't reported.
 - A link's line is the one on which its tag begins.
+- A link to a page that a server builds counts as one to any other file, even from a picture or a
+  `<link>`. Its #part isn't checked.
 - Hidden files are listed. A .git folder is one entry, and isn't entered.
 - A symbolic link isn't followed, and is listed under Unread. A link to something below one, or in a
   folder that can't be read, is reported as missing.

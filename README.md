@@ -29,7 +29,8 @@ img/team.svg                          1     0      - unreachable
 | q | quit | the same |
 
 Missing, Anchors and Capitals list the files that *contain* a bad link, since those are the ones to
-edit. Unread lists what couldn't be checked.
+edit. Unread lists what couldn't be checked. That includes the pages that a server builds, whose names
+end in .php, .phtml, .shtml, .asp, .aspx, .jsp or .cfm, in any capitals.
 
 ## Limits
 **Look before you delete an unreachable file.** It may be one such as robots.txt, or be named in a
@@ -75,7 +76,8 @@ They cover the runs that get that far: nothing proves that a damaged file can't 
 - After r, the lists and any file that's still open are those of the new reading.
 
 ## What's only tested
-- Reading the folder, and marking what couldn't be read. That includes a disk that fails partway.
+- Reading the folder, and marking what couldn't be read or is built by a server. That includes a disk
+  that fails partway.
 - Decoding HTML, XHTML and CSS, and finding the addresses and anchors in them. That includes which
   addresses take a click, ignore a `<base>` or need quotes, and whether a `#part` matches an anchor.
 - Where any other address leads, such as one with an escape, a space, an accent, a query, a `#part` or

@@ -16,13 +16,19 @@ pub data Source {
   why_unread: Text? = none,
 }
 
+fn extension_of(path: Str) -> Text { (path.cut_last('.').1 else "").lower_ascii() }
+
 pub fn kind_of(path: Str) -> Kind {
-  (_, some(extension)) = path.cut_last('.') else return :other
-  match extension.lower_ascii() {
+  match extension_of(path) {
     "html" | "htm" | "xhtml" => :page
     "css" => :style_sheet
     else => :other
   }
+}
+
+// Such a file's kind isn't :page, since a server may build a picture or a style sheet from it too.
+fn is_built_by_server(path: Str) -> Bool {
+  extension_of(path) is "php" | "phtml" | "shtml" | "asp" | "aspx" | "jsp" | "cfm"
 }
 
 // Git's folder is worth knowing about before a handover, but its thousands of files aren't.
@@ -53,6 +59,8 @@ fn read_entry(entry: io.WalkEntry) -> Source {
     source.why_unread = "it's a symbolic link, which may not survive the handover"
   } else if entry.stat.kind is not :file {
     source.why_unread = "it isn't an ordinary file"
+  } else if is_built_by_server(entry.name) {
+    source.why_unread = "a server builds it, so its links aren't checked"
   } else if source.kind is :page | :style_sheet {
     source.contents = io.read(entry.path) catch e {
       return Source { ..source, why_unread: "{e.reason}" }
