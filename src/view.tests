@@ -185,6 +185,37 @@ test "no page with a broken link has no problems, whatever it's called" (
   expect lines[1].starts_with("Not everything could be read") == (ending.tag == "unread")
 }
 
+test "lazily loaded pictures and frames are checked" {
+  page = """
+    <img src="blank.gif" data-src="img/Cake.jpg"><img data-srcset="img/pie.jpg 1x, img/gone.jpg 2x">
+    <iframe data-src="map.html"></iframe><div data-src="nothing"></div><img data-src="">
+    """
+  sources = samples.sources([
+    ("blank.gif", ""),
+    ("img/cake.jpg", ""),
+    ("img/pie.jpg", ""),
+    ("index.html", page),
+    ("map.html", ""),
+  ])
+  expect lines_after(sources, "")[5..10] == [
+    "blank.gif 1 0 0",
+    "img/cake.jpg 1 0 - unreachable",
+    "img/pie.jpg 1 0 0",
+    "index.html 0 5 0 missing, capitals",
+    "map.html 1 0 0",
+  ]
+}
+
+test "a lazily loaded picture is looked for from its own page" {
+  sources = samples.sources([
+    ("docs/a.html", `<img data-src="p.png">`),
+    ("index.html", "<a href=docs/a.html>"),
+    ("p.png", ""),
+  ])
+  expect lines_after(sources, "").has("Line 1: p.png → missing: docs/p.png")
+  expect lines_after(sources, "5")[5..7] == ["p.png 0 0 - unreachable", ""]
+}
+
 const up = "\x1b[A"
 const escape = "\x1b"
 
