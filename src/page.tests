@@ -72,6 +72,45 @@ test "each address of a srcset is found" {
     == ["loads a.png", "loads b,c.png", "loads d.png", "loads e.png"]
 }
 
+// Most of these load a file by their src, and the last few don't.
+const elements = [
+  "img", "script", "input", "video", "audio", "source", "track", "iframe", "frame", "embed", "a",
+  "link", "object", "use", "div",
+]
+
+const values = ["a.png", "", " ", "#b", "../c d.png", "e.png 1x, f,g.png 2x", "url(h.png)"]
+
+test "a lazily loaded address is found just as it is in src or srcset" (
+  tags: List<(u8, u8, Bool)>,
+) {
+  var eager = "<a href=z>", lazy = "<a href=z>"
+  for (element, value, is_set) in tags {
+    name = elements[Int(element) % elements.size]
+    attribute = "{if is_set { "srcset" } else { "src" }}='{values[Int(value) % values.size]}'"
+    eager.add("<{name} {attribute} alt='Cake'></{name}>\n")
+    lazy.add("<{name} data-{attribute} alt='Cake'></{name}>\n")
+  }
+
+  syntax = each(Syntax.all)
+  expect scan(lazy, syntax) == scan(eager, syntax)
+}
+
+test "an element that has both gives the links of both" {
+  expect found(`<img src=a DATA-SRC=a data-srcset="b 2x" srcset="c 2x">`)
+    == ["loads a", "loads a", "loads b", "loads c"]
+}
+
+test "no other data- attribute holds an address or an anchor" {
+  for name in [
+    "href", "action", "formaction", "data", "poster", "background", "imagesrcset", "style", "id",
+    "name", "lazy-src", "src-large", "data-src",
+  ] {
+    for element in elements[..] + ["form", "body", "base"] {
+      expect scan("<{element} data-{name}='url(a)'>") == Page {}
+    }
+  }
+}
+
 test "a redirect is found" {
   content = each("0;url=a.html", "1.5 ; URL = 'a.html'", "0, a.html")
   expect found(`<meta http-equiv=Refresh content="` + content + `">`) == ["opens a.html"]

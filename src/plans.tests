@@ -27,7 +27,7 @@ pub type Spelling =
   | above_top
   | on_another_site
 
-pub type Tag = link | frame | picture | link_element | style
+pub type Tag = link | frame | lazy_frame | picture | lazy_picture | link_element | style
 pub type Anchor = no_anchor | own | lost
 
 pub data Written { from: Name, to: Name, spelling: Spelling, tag: Tag, anchor: Anchor }
@@ -80,7 +80,9 @@ fn Plan.text_of(self, name: Name) -> Text {
       _ if name.kind is :style_sheet => "p \{ background: url('{address}') }\n"
       :link => "<a href=\"{address}\">Go</a>\n"
       :frame => "<iframe src=\"{address}\"></iframe>\n"
+      :lazy_frame => "<iframe data-src=\"{address}\"></iframe>\n"
       :picture => "<img src=\"{address}\">\n"
+      :lazy_picture => "<img data-src=\"{address}\">\n"
       :link_element => "<link href=\"{address}\">\n"
       :style => "<style>p \{ background: url(\"{address}\") }</style>\n"
     })
@@ -169,7 +171,7 @@ pub fn Plan.clicks(self, on_laptop: Bool) -> List<Int?> {
   for _ in Name.all {
     for link in links {
       before = clicks[Int(link.from)] else continue
-      opens_pages = link.from.kind is :page and link.tag is :link | :frame
+      opens_pages = link.from.kind is :page and link.tag is :link | :frame | :lazy_frame
       if @arrives(link.to, link.spelling, on_laptop)
           and (opens_pages or link.to.kind is not :page) {
         after = if opens_pages and link.tag is :link { before + 1 } else { before }
