@@ -11,6 +11,8 @@
 6. A filter never hides a file that has its problem, and I'm told of any page that couldn't be read.
 7. Looking at my site never changes it.
 8. A page whose links weren't checked is never said to have no problems.
+9. A lazily loaded address, in `data-src` or `data-srcset`, gets the same verdict as it would in `src`
+   or `srcset`.
 
 ## Other rules
 - The folder is the top of the site, so `/a.html` is looked for there.
@@ -29,6 +31,7 @@
   unreachable.
 - Links, image maps and forms take a click. Frames, redirects, pictures, scripts and style sheets take
   none. Of trails with as many clicks, the one with the fewest steps is shown.
+- An element that has both `src` and `data-src` gives the links of both, and so it is with `srcset`.
 - An empty address counts only in a link or an image map. An SVG `<use href="#icon">` means its own
   page, even if that has a `<base>`.
 - A page that's only named by a `<link>`, as with rel=canonical or next, isn't reached by it.

@@ -37,9 +37,9 @@ end in .php, .phtml, .shtml, .asp, .aspx, .jsp or .cfm, in any capitals.
 place that isn't checked.
 
 - Only HTML (.html, .htm, .xhtml) and CSS are read. Addresses aren't looked for in a script, a PHP
-  page, an SVG file, a manifest or a comment. Nor are they in `data-` attributes, `srcdoc`, `cite`,
-  `<param>`, an SVG attribute such as `fill`, or a `<meta>` other than a redirect, og:image and
-  twitter:image. The #part of `icons.svg#cart` isn't checked.
+  page, an SVG file, a manifest or a comment. Nor are they in `srcdoc`, `cite`, `<param>`, an SVG
+  attribute such as `fill`, a `data-` attribute other than `data-src` and `data-srcset`, or a `<meta>`
+  other than a redirect, og:image and twitter:image. The #part of `icons.svg#cart` isn't checked.
 - Links to other sites aren't tried, and a full address on the site's own host counts as one of them.
 - A `<base>` on a public host is taken for the host that will serve the folder. So one that's left on a
   staging host isn't reported, and with `https://ann.example/bakery/` relative links are looked for in
@@ -79,7 +79,8 @@ They cover the runs that get that far: nothing proves that a damaged file can't 
 - Reading the folder, and marking what couldn't be read or is built by a server. That includes a disk
   that fails partway.
 - Decoding HTML, XHTML and CSS, and finding the addresses and anchors in them. That includes which
-  addresses take a click, ignore a `<base>` or need quotes, and whether a `#part` matches an anchor.
+  addresses take a click, are loaded lazily, ignore a `<base>` or need quotes, and whether a `#part`
+  matches an anchor.
 - Where any other address leads, such as one with an escape, a space, an accent, a query, a `#part` or
   a host, and where a `<base>` or the home page's address does. Short paths are compared with a URL
   library.

@@ -77,8 +77,18 @@ table way_of(tag: Str, attribute: Str) -> Way? {
   _                                         | _                      => none
 }
 
+// A script that loads lazily copies these to the attribute that a browser reads.
+fn once_loaded(attribute: Str) -> Str {
+  match attribute {
+    "data-src" => "src"
+    "data-srcset" => "srcset"
+    else => attribute
+  }
+}
+
 fn Page.add_tag(edit self, tag: html.Tag, line: Int) {
-  for (name, value) in tag.attributes {
+  for (attribute, value) in tag.attributes {
+    name = once_loaded(attribute)
     if name == "id" or (name == "name" and tag.name == "a") {
       @anchors.add(value)
     } else if name == "style" {
