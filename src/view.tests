@@ -71,9 +71,48 @@ test "so is each kind of address that can't name a file" {
     .has("Line 1: {address} → {why}")
 }
 
+test "so is an address on a private network" {
+  address = each(
+    "http://anns-macbook.local:8000/",
+    "HTTPS://Shop.TEST./a.html",
+    "http://annsmac/",
+    "//img/logo.png",
+    "http://192.168.1.4:8080/a.png",
+    "http://10.0.0.7/",
+    "http://169.254.3.3/",
+    "http://172.16.0.1/",
+    "http://172.31.255.1/",
+  )
+  sources = samples.sources([("index.html", `<a href="` + address + `">`), ("img/logo.png", "")])
+  expect lines_after(sources, "2").has("Line 1: {address} → only works on a private network")
+}
+
+test "so is a link after a base on a private network, and localhost has its own words" {
+  page = `<base href="http://shop.test/"><a href="a.html"><a href="http://localhost/">`
+  lines = lines_after(samples.sources([("index.html", page), ("a.html", "")]), "2")
+  expect lines.has("Line 1: a.html → only works on a private network")
+  expect lines.has("Line 1: http://localhost/ → only works on the author's computer")
+}
+
 test "so is a url() that needs quotes" {
   expect lines_after(samples.sources([("a.css", "url( my cat.png )")]), "")
     .has("Line 1: my cat.png → browsers ignore this url() unless it's in quotes")
+}
+
+test "an address that only looks private is no problem" {
+  address = each(
+    "http://172.15.0.1/",
+    "http://172.32.0.1/",
+    "https://10.example.org/",
+    "https://test.example.org/a.local",
+    "https://shop.contest/",
+    "https://[2001:db8::1]/",
+    "whatsapp://send?text=hi",
+    "mailto:ann@shop.test",
+  )
+  sources = samples.sources([("index.html", `<a href="` + address + `">`)])
+  expect lines_after(sources, "").has("No problems.")
+  expect lines_after(sources, "\r").has("Line 1: {address} → outside the site, not checked")
 }
 
 test "a name that looks the same is explained" {
