@@ -6,14 +6,15 @@ import system
 pub data Place { folders: List<Text>, name: Text }
 
 // Why an address can't be trusted to work, whatever files there are.
-pub table Flaw  | explanation: Str {
-  above_top     | "climbs out of the folder"
-  escaped_slash | "%2F isn't a slash on every server"
+pub table Flaw    | explanation: Str {
+  above_top       | "climbs out of the folder"
+  escaped_slash   | "%2F isn't a slash on every server"
   // A file: address, a Windows path or localhost.
-  this_computer | "only works on the author's computer"
+  this_computer   | "only works on the author's computer"
+  private_network | "only works on a private network"
   // As in https:/example.org, which an https server takes for a path of its own.
-  no_host       | "doesn't begin with https:// and a host"
-  unquoted      | "browsers ignore this url() unless it's in quotes"
+  no_host         | "doesn't begin with https:// and a host"
+  unquoted        | "browsers ignore this url() unless it's in quotes"
 }
 
 pub type Destination =
@@ -75,8 +76,13 @@ pub fn resolve(base: Destination, address: Str) -> Destination {
   // No base moves the top of the site, unless it's on another computer.
   claim if is_plain(address)
       and address[0] == '/'
-      and base is not :flawed(:this_computer) | :elsewhere {
+      and base is not :flawed(:this_computer | :private_network) | :elsewhere {
     is_end_of_walk([], address.bytes[1..].parts('/'), result)
+  }
+
+  // A base that no visitor can reach spoils an address, even one from the top.
+  claim if is_plain(address) and base is :flawed(:this_computer | :private_network) {
+    result == base
   }
 
   written = without_spacing(address)

@@ -1,3 +1,4 @@
+import addr
 import url
 
 fn from_file(file: Str, address: Str) -> Destination { resolve(base_of(file, none), address) }
@@ -85,6 +86,77 @@ test "a web address goes unchecked only if it has its slashes, and a host that o
       }
     }
   }
+}
+
+// Writes a web address for `host` in each way that makes no difference to who can reach it.
+fn expect_network(host: Str, is_private: Bool) {
+  verdict: Destination = if is_private { :flawed(:private_network) } else { :elsewhere }
+  for start in ["//", "http://", "HTTPS://ann.test@", "https://example.org:pass@"] {
+    for written in [copy host, host.upper_ascii(), "{host}."] {
+      for ending in ["", ":8000", "/a.local", "?to=//10.0.0.1", "#example.org"] {
+        address = "{start}{written}{ending}"
+        expect (address, from_file("a.html", address)) == (address, verdict)
+
+        // A base on a public host stands for the folder.
+        for link in ["b.html", "/b.html"] {
+          expect (address, resolve(base_of("a.html", address), link))
+            == (address, if is_private { verdict } else { :inside(Place.of_file("b.html")) })
+        }
+      }
+    }
+  }
+
+  expect from_file("a.html", "ftp://{host}/") is :elsewhere
+}
+
+table Label | text: Str {
+  testing   | "test"
+  local     | "local"
+  contest   | "contest"
+  locale    | "locale"
+  nonlocal  | "nonlocal"
+  org       | "org"
+}
+
+test "a name is private if it's alone or ends in test or local, and only then" (
+  first: List<Label>,
+  last: Label,
+) {
+  labels = (first + [last]).map(label => label.text)
+
+  // A browser takes each of these for a dot.
+  host = labels.join(each(".", "%2e", "。", "．", "｡"))
+  expect_network(host, is_private: first.is_empty() or last is :testing | :local)
+}
+
+test "an IPv4 address is private if it's in a private range, and only then" {
+  ranges = addr.parse_nets("10.0.0.0/8 172.16.0.0/12 192.168.0.0/16 169.254.0.0/16")
+  for first in 0..256 {
+    if first == 127 { continue }  // That's localhost.
+    for second in 0..256 {
+      host = "{first}.{second}.10.1"
+      ip = addr.parse(host) else panic("it's valid")
+      expect (host, from_file("a.html", "//{host}") is :flawed(:private_network))
+        == (host, ranges.any(range => range.contains(ip)))
+    }
+  }
+}
+
+test "a host that has numbers is private only if a browser finds no public address in it" {
+  expect_network(each("10.0.0.7", "192.168.001.004", "3232235780", "2024", "3m"), is_private: true)
+
+  // To a browser, 134744072 is 8.8.8.8, and a number that begins with 0 is octal.
+  for host in [
+    "8.8.8.8", "134744072", "0x8080808", "01002004010", "010.0.0.1", "172.016.0.1", "10.0.0.org",
+    "10.0.0.7.example.org",
+  ] {
+    expect_network(host, is_private: false)
+  }
+}
+
+test "no IPv6 address is said to be on a private network" {
+  host = each("[2001:db8::1]", "[fe80::1]", "[fd00::1]:8000", "[::ffff:10.0.0.7]")
+  expect from_file("a.html", "http://{host}/") is :elsewhere
 }
 
 test "a base is resolved from its page, and one on another host is taken to be this site" {

@@ -26,6 +26,7 @@ pub type Spelling =
   | capitalized
   | above_top
   | on_another_site
+  | on_private_network
 
 pub type Tag = link | frame | lazy_frame | picture | lazy_picture | link_element | style
 pub type Anchor = no_anchor | own | lost
@@ -123,6 +124,7 @@ fn spell(name: Name, spelling: Spelling, start: [Text]) -> Text {
     :capitalized => up + unicode.upper(whole)
     :above_top => "../{up}{whole}"
     :on_another_site => "https://client.example/{whole}"
+    :on_private_network => "http://shop.test/{whole}"
   }
 }
 
@@ -134,7 +136,7 @@ pub type Outcome = works | needs_other_capitals | missing | unchecked
 
 pub fn Plan.outcome(self, to: Name, spelling: Spelling) -> Outcome {
   if spelling is :on_another_site { return :unchecked }
-  if spelling is :above_top or @absent.has(to) { return :missing }
+  if spelling is :above_top | :on_private_network or @absent.has(to) { return :missing }
   if spelling is :capitalized { :needs_other_capitals } else { :works }
 }
 
