@@ -13,6 +13,7 @@
 8. A page whose links weren't checked is never said to have no problems.
 9. A lazily loaded address, in `data-src` or `data-srcset`, gets the same verdict as it would in `src`
    or `srcset`.
+10. A web address on a private network is always reported, and a public host is never taken for one.
 
 ## Other rules
 - The folder is the top of the site, so `/a.html` is looked for there.
@@ -20,6 +21,12 @@
 - An address that climbs out of the folder with `..` is a missing target, even if it comes back in. So
   is a `file:` address, a Windows path, a link to localhost, or a path with an escaped slash (%2F).
 - So is a web address that lacks its `//` or its host, such as `https:/example.org` or `example.org:8000`.
+- So is an http:, https: or `//` address on a private network. Its host ends in .test or .local, is a
+  name with no dot, or is four decimal numbers that begin 10., 192.168., 169.254., or 172.16. to 172.31.
+  Capitals, a port and a dot at the end make no difference.
+- As in a browser, an escaped or wide dot in a host is a dot, and a lone number is an IPv4 address. So
+  `http://134744072/` is a public host, and the slip `//2024/a.png` is reported as private.
+- A `<base>` on localhost or a private network spoils each of its page's addresses that has no host.
 - A `url()` that has a space, a quote or a bracket inside, and no quotes around it, is a missing target
   even if the file is there, since browsers ignore it.
 - A folder's address leads to its index.html, or else its index.htm. No extension is guessed, so

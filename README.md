@@ -41,6 +41,8 @@ place that isn't checked.
   attribute such as `fill`, a `data-` attribute other than `data-src` and `data-srcset`, or a `<meta>`
   other than a redirect, og:image and twitter:image. The #part of `icons.svg#cart` isn't checked.
 - Links to other sites aren't tried, and a full address on the site's own host counts as one of them.
+- A private host is known by its spelling, as NOTES.md gives it. Others pass as other sites, such as
+  shop.lan, a private IPv6 address, or 10.1 for 10.0.0.1.
 - A `<base>` on a public host is taken for the host that will serve the folder. So one that's left on a
   staging host isn't reported, and with `https://ann.example/bakery/` relative links are looked for in
   a folder called bakery.
@@ -82,8 +84,8 @@ They cover the runs that get that far: nothing proves that a damaged file can't 
   addresses take a click, are loaded lazily, ignore a `<base>` or need quotes, and whether a `#part`
   matches an anchor.
 - Where any other address leads, such as one with an escape, a space, an accent, a query, a `#part` or
-  a host, and where a `<base>` or the home page's address does. Short paths are compared with a URL
-  library.
+  a host, and where a `<base>` or the home page's address does. That includes which hosts are private.
+  Short paths are compared with a URL library.
 - The order of an opened file's links, and which of two trails with as many clicks is shown.
 - The keys, keeping your place after r, and all that's drawn. Control characters in names, addresses,
   a link's words and the command line are tested never to reach the terminal.

@@ -1,4 +1,5 @@
 // Works out where an address leads, as a browser would if the folder were the top of a website.
+import addr
 import system
 
 // A place in the folder, which may or may not exist. `name` is empty if the address ends in a
@@ -91,7 +92,7 @@ pub fn resolve(base: Destination, address: Str) -> Destination {
   if written.starts_with(`\\`) { return :flawed(:this_computer) }
   if split_scheme(path) is some((scheme, rest)) { return with_scheme(scheme.lower_ascii(), rest) }
   if path.starts_with("//") { return with_scheme("https", path) }
-  if base is :flawed(:this_computer) | :elsewhere { return base }
+  if base is :flawed(:this_computer | :private_network) | :elsewhere { return base }
   if path.strip_prefix("/") is some(from_top) { return follow([], from_top) }
   :inside(place) = base else return base
   if path.is_empty() { return base }
@@ -152,7 +153,10 @@ fn with_scheme(scheme: Str, rest: Str) -> Destination {
   is_drive = scheme.size == 1
   host = split_host(rest)?.0 else ""
   if is_drive or scheme == "file" or is_loopback(host) { return :flawed(:this_computer) }
-  if scheme is "http" | "https" and host.is_empty() { return :flawed(:no_host) }
+  if scheme is "http" | "https" {
+    if host.is_empty() { return :flawed(:no_host) }
+    if is_private(host) { return :flawed(:private_network) }
+  }
 
   // A browser takes the host of example.org:8000 for a scheme, as it does the tel of tel:8000.
   has_port = rest.cut('/').0.parse_digits(10) is not none
@@ -176,6 +180,37 @@ fn is_loopback(written: Str) -> Bool {
   host is "localhost" | "0.0.0.0" | "::1"
     or host.ends_with(".localhost")
     or (host.starts_with("127.") and host.bytes.all(c => c.is_digit() or c == '.'))
+}
+
+fn is_private(written: Str) -> Bool {
+  is_ipv6 = written.has(':')
+  if is_ipv6 { return false }
+
+  // A browser takes an escaped dot or a wide one for a dot.
+  dotted = percent_decoded(written).replace("。", ".").replace("．", ".").replace("｡", ".")
+  host = dotted.trim_suffix(".").lower_ascii()
+  labels = host.split('.').list()
+  match labels {
+    [name] => not is_public_number(name)
+    [first, second, _, _] if labels.all(label => label.parse_digits(10) is not none) =>
+      is_private_range(first, second)
+    else => host.ends_with(".test") or host.ends_with(".local")
+  }
+}
+
+// Takes an IPv4 address's first two numbers as text, since to a browser 010 is 8.
+fn is_private_range(first: Str, second: Str) -> Bool {
+  first == "10"
+    or (first, second) is ("192", "168") | ("169", "254")
+    or (first == "172" and second.size == 2 and "16" <= second <= "31")
+}
+
+// A browser takes a lone number for an IPv4 address, so 134744072 is 8.8.8.8.
+fn is_public_number(host: Str) -> Bool {
+  radix = if host.starts_with("0x") { 16 } else if host.starts_with("0") { 8 } else { 10 }
+  host.trim_prefix("0x").parse_digits(radix) is some(number)
+    and u32.of(number) is some(bits)
+    and addr.Addr.v4(bits).scope() is :public
 }
 
 // Follows a relative path from the folder `start`.

@@ -167,13 +167,14 @@ test "a base is resolved from its page, and one on another host is taken to be t
 }
 
 test "only the path of a base on another host counts" {
-  in_folder = each("https://host//c/", "https:///host/c/", `https:\\host\c\`, "//host/c/?next=/e/")
+  in_folder =
+    each("https://a.org//c/", "https:///a.org/c/", `https:\\a.org\c\`, "//a.org/c/?next=/e/")
   expect resolve(base_of("a/b.html", in_folder), "d.png") is :inside(place)
     and place.path() == "c/d.png"
 }
 
 test "a base that's only a host is the top of the folder" {
-  base = each("https://host", "https://host?next=/c/", "https://host#/c/")
+  base = each("https://a.org", "https://a.org?next=/c/", "https://a.org#/c/")
   expect resolve(base_of("a/b.html", base), "d.png") == :inside(Place.of_file("d.png"))
 }
 

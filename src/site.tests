@@ -40,7 +40,7 @@ test "a base that climbs out of the folder doesn't take an address from the top 
 }
 
 test "no base changes what a browser finds without looking at it" (steps: List<BaseStep>) {
-  base = each("", "/", "https://host/") + steps.map(step => step.text).join("/")
+  base = each("", "/", "https://a.org/") + steps.map(step => step.text).join("/")
   tags = """
     <a href="/b/"><img src="/gone.png"><a href="https://example.org/"><a href="mailto:ann">
     <svg><g id=icon /><use href="#icon"/><use xlink:href=" #gone"/><use href=""/></svg>
