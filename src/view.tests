@@ -277,6 +277,29 @@ test "a step of a trail keeps the name of its file" {
   expect lines_after(sources, "{down}\r")[4].ends_with("/2019/bakery.html")
 }
 
+// The rows of the trail to a file, from the start to its last step.
+fn trail_rows(site: Site, path: Str, columns: Size) -> List<Text> {
+  var app = App.new("site", site), session = ui.Session.new((columns, 40))
+  app.open(site.find(path) else panic("the site has it"))
+  lines = lines_of(render(edit session, edit app))
+  below_title =
+    lines[(lines.find_where(line => line.starts_with("╭")) else panic("it's open")) + 1..]
+  copy below_title[..(below_title.find_where(line => line.starts_with("╰")) else panic("it fits"))]
+}
+
+test "a long step of a trail says that its capitals are wrong" {
+  link =
+    `<a href="products/seasonal/autumn/Pumpkin-Spice-Loaf.html">See our autumn specials now</a>`
+  site = Site.of(samples.sources([
+    ("index.html", link),
+    ("order.html", ""),
+    ("products/seasonal/autumn/pumpkin-spice-loaf.html", `<a href="/order.html">`),
+  ]))
+  rows = trail_rows(site, "order.html", each(80, 60))
+  expect rows[1].contains("capitals differ from") and rows[1].ends_with("loaf.html")
+  expect rows[2] == "click line 1 → order.html"
+}
+
 type Depth = Int where 0 <= it <= 30
 type Columns = Int where 60 <= it <= 140
 
