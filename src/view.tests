@@ -323,6 +323,35 @@ test "each row of a trail names its file, however deep that is" (depth: Depth, c
   }
 }
 
+data Step {
+  depth: Depth,
+  has_wrong_capitals: Bool,
+  anchor_words: Depth,  // The anchor is missing, unless this is 0.
+  caption_words: Depth,
+  line_digits: Int where 0 <= it <= 4,
+}
+
+test "a step names each of its faults, no other, and its file" (step: Step, columns: Columns) {
+  word = each("a-", "資料", "é", "\x01a")
+  path = "{word}/".repeat(step.depth) + "loaf.html"
+  anchor = word.repeat(step.anchor_words)
+  written = if step.has_wrong_capitals { path.upper_ascii() } else { copy path }
+  line = 10.pow(step.line_digits)
+  link = "<a href='./{written}#{anchor}'>{"{word} ".repeat(step.caption_words)}"
+  site = Site.of(samples.sources([("index.html", "\n".repeat(line - 1) + link), (path, "")]))
+
+  row = trail_rows(site, path, columns)[1]
+  expect row.starts_with("click ") and row.contains("line {line} → ")
+  expect row.contains("capitals") == step.has_wrong_capitals
+  expect row.contains("no #") == (step.anchor_words > 0)
+  expect row.contains("loaf.html")
+
+  // The link's words give way first, so while any are shown, all that follows them is whole.
+  if is_broken(site.links[0]) and row.contains("“") {
+    expect row.cut_text("→").1 is some(outcome) and not outcome.contains("…")
+  }
+}
+
 test "an unreachable file has no trail, unless one works on a laptop" {
   expect bakery_after("5{down}\r")[2].starts_with("Unreachable: there are links here")
   expect not bakery_after("5{down}\r").has("start index.html")
