@@ -39,6 +39,9 @@
 - Links, image maps and forms take a click. Frames, redirects, pictures, scripts and style sheets take
   none. Of trails with as many clicks, the one with the fewest steps is shown.
 - An element that has both `src` and `data-src` gives the links of both, and so it is with `srcset`.
+- At 60 columns or more, a step of a trail with the wrong capitals or a missing anchor says which in
+  words, and shows the end of its file's path. The link's own words give way first, and then the
+  end of the anchor and the start of the path.
 - An empty address counts only in a link or an image map. An SVG `<use href="#icon">` means its own
   page, even if that has a `<base>`.
 - A page that's only named by a `<link>`, as with rel=canonical or next, isn't reached by it.

@@ -2,7 +2,7 @@
 import extra/term_ui as ui
 import extra/tui
 import ./filter { is_broken }
-import ./look { broken, muted, path_label, plain, strong, warning }
+import ./look { broken, fitted_label, muted, path_label, plain, strong, warning }
 import ./site { Link, Site }
 import ./visit { Direction, Visit }
 import ./wording
@@ -50,7 +50,7 @@ fn start_row(site: Site, visit: Visit) {
 }
 
 fn hop_row(site: Site, link: Link) {
-  path_label(wording.outcome(site, link), before: wording.step(link), style: link_style(link))
+  fitted_label(link_style(link), columns => wording.step(site, link, columns))
 }
 
 fn direction_tabs(edit visit: Visit) {

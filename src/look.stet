@@ -9,10 +9,26 @@ pub const muted = Style { dim: true }
 pub const broken = Style { color: :red }
 pub const warning = Style { color: :yellow }
 
+pub fn path_label(path: Str, before: Str = "") {
+  fitted_label(plain, columns => with_end_of(before, as_drawn(path), columns))
+}
+
+// `text_for` is given the number of columns that the label has.
+pub fn fitted_label(style: Style, text_for: fn(Size) -> Text) {
+  ui.with_size(height: :fixed(1), (columns, _) => ui.label(text_for(columns), style: style))
+}
+
 // A long path loses its start, since its end tells it from its neighbors.
-pub fn path_label(path: Str, before: Str = "", style: Style = plain) {
-  ui.with_size(height: :fixed(1), (columns, _) => {
-    room = max(columns - unicode.display_width(before), 0)
-    ui.label(before + unicode.truncate_start(path, room), style: style)
-  })
+pub fn with_end_of(before: Str, path: Str, columns: Int) -> Text {
+  before + unicode.truncate_start(path, max(columns - unicode.display_width(before), 0))
+}
+
+// A control character is drawn as a ?, so it has to be measured and cut as one.
+pub fn as_drawn(text: Str) -> Text {
+  var drawn = ""
+  for char in text.chars {
+    drawn.push_char(if char.is_unsafe_to_print() { '?' } else { char })
+  }
+
+  drawn
 }

@@ -300,6 +300,23 @@ test "a long step of a trail says that its capitals are wrong" {
   expect rows[2] == "click line 1 → order.html"
 }
 
+fn step_to_pie(address: Str, columns: Size) -> Text {
+  link = "<a href={address}>See our autumn specials now"
+  site = Site.of(samples.sources([("index.html", link), ("menu/pumpkin-pie.html", "")]))
+  copy trail_rows(site, "menu/pumpkin-pie.html", columns)[1]
+}
+
+test "a step with a fault gives up its link's words, and then parts of its path and its anchor" {
+  expect step_to_pie("Menu/pumpkin-pie.html", 80)
+    == "click “See our autumn…”, line 1 → capitals differ from menu/pumpkin-pie.html"
+  expect step_to_pie("Menu/pumpkin-pie.html", 60)
+    == "click line 1 → capitals differ from …nu/pumpkin-pie.html"
+  expect step_to_pie("menu/pumpkin-pie.html#how-it-is-baked", 60)
+    == "click line 1 → no #how-it-is-b… in menu/pumpkin-pie.html"
+  expect step_to_pie("Menu/pumpkin-pie.html#how-it-is-baked", 60)
+    == "click line 1 → capitals, no #how-it… in …umpkin-pie.html"
+}
+
 type Depth = Int where 0 <= it <= 30
 type Columns = Int where 60 <= it <= 140
 

@@ -1,6 +1,8 @@
 // The sentences that explain a site's problems.
-import unicode
+import unicode { display_width }
 import ./address
+import ./filter { is_broken }
+import ./look { as_drawn, with_end_of }
 import ./site { Link, Site }
 
 // A long caption would push the rest of a step off the screen.
@@ -33,12 +35,43 @@ pub fn whole_link(site: Site, link: Link) -> Text {
   "Line {link.reference.line}: {link.reference.address} → {outcome(site, link)}"
 }
 
-// How a step of a trail is taken. Its line is in the file of the step before.
-pub fn step(link: Link) -> Text {
-  caption = unicode.truncate(link.reference.caption.words().list().join(" "), caption_columns)
+// A step of a trail, in a row of `columns`. A step with a fault loses the link's words first, so
+// that there's room to say what's wrong.
+pub fn step(site: Site, link: Link, columns: Int) -> Text {
+  whole = as_drawn(outcome(site, link))
+  if not is_broken(link) {
+    return with_end_of(step_start(link, caption_columns), whole, columns)
+  }
+
+  bare = step_start(link, 0)
+  room = columns - display_width(bare)
+  if display_width(whole) > room { return bare + short_fault(site, link, room) }
+
+  caption_room = room - display_width(whole) - display_width("“”, ")
+  step_start(link, min(caption_room, caption_columns)) + whole
+}
+
+// How a step is taken. Its line is in the file of the step before.
+fn step_start(link: Link, caption_room: Int) -> Text {
+  words = as_drawn(link.reference.caption.words().list().join(" "))
+  caption = unicode.truncate(words, max(caption_room, 0))
   place = "line {link.reference.line}"
   what = if caption.is_empty() { place } else { "“{caption}”, {place}" }
   "{link.reference.way.label}  {what} → "
+}
+
+// Names a step's faults, and then as much of its file's path as fits.
+fn short_fault(site: Site, link: Link, columns: Int) -> Text {
+  file = link.target.file() else panic("a trail's step leads to a file")
+  path = as_drawn(site.files[file].path)
+  if not link.lacks_anchor { return with_end_of("capitals differ from ", path, columns) }
+
+  // A long anchor and a long path share the room, and the path gets more.
+  faults = if link.target is :other_capitals(_) { "capitals, no #" } else { "no #" }
+  room = columns - display_width("{faults} in ")
+  anchor_room = max(room - display_width(path), room / 3)
+  anchor = unicode.truncate(as_drawn(address.fragment(link.reference.address)), max(anchor_room, 0))
+  with_end_of("{faults}{anchor} in ", path, columns)
 }
 
 pub fn unreachable(site: Site, file: Size) -> Str {
