@@ -417,6 +417,37 @@ test "once the folder can be read again, the screen stops saying that its result
 
 test "an opened file that's gone is closed" { expect bakery_after("\rr") == bakery_after("r") }
 
+// Opens a.html, and follows its link to b.html and that one's to c.html. Then it presses r, which
+// finds that `deleted` is gone, and returns what's shown then and after each Esc.
+fn way_back_after_r(deleted: Str?) -> List<Text> {
+  chain = samples.sources([
+    ("a.html", "<a href=b.html>"),
+    ("b.html", "<a href=c.html>"),
+    ("c.html", ""),
+    ("index.html", "<a href=a.html>"),
+  ])
+
+  var app = App.new("site", Site.of(chain)), session = ui.Session.new((80, 24))
+  var shown = List<Text>()
+  for keys in ["\r\r\rr", escape, escape, escape] {
+    session.send_keys(keys, uses_alt: false)
+    lines = lines_of(session.render((edit provider) => with ui.View = edit provider {
+      show(edit app, () => Site.of(chain.filter(source => deleted != source.path)))
+    }))
+
+    shown.push(if lines[1].starts_with("All ") { "the list" } else { copy lines[1] })
+  }
+
+  shown
+}
+
+test "after r, going back passes through the opened files that are still there" {
+  expect way_back_after_r(deleted: none)
+    == ["c.html (page)", "b.html (page)", "a.html (page)", "the list"]
+  expect way_back_after_r(deleted: "b.html")
+    == ["c.html (page)", "a.html (page)", "the list", "the list"]
+}
+
 test "if the folder can't be read again, the screen says that its results are old" {
   var app = App.new("bakery", Site.of(samples.bakery())), session = ui.Session.new((80, 24))
   session.send_keys("r")
