@@ -56,6 +56,8 @@
 - A link's line is the one on which its tag begins.
 - A link to a page that a server builds counts as one to any other file, even from a picture or a
   `<link>`. Its #part isn't checked.
+- After r, going back passes through the files that were opened, leaving out those that are gone. If
+  that puts a file next to itself, it's shown once.
 - Hidden files are listed. A .git folder is one entry, and isn't entered.
 - A symbolic link isn't followed, and is listed under Unread. A link to something below one, or in a
   folder that can't be read, is reported as missing.

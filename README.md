@@ -75,7 +75,9 @@ They cover the runs that get that far: nothing proves that a damaged file can't 
   each. Opening it lists them all.
 - Each filter lists and counts exactly the files that have its problem. Unread has exactly those that
   were marked as unread.
-- After r, the lists and any file that's still open are those of the new reading.
+- After r, the lists and any file that's still open are those of the new reading. The opened files to
+  go back through are the same ones in the same order, without those that are gone, and with none
+  twice in a row.
 
 ## What's only tested
 - Reading the folder, and marking what couldn't be read or is built by a server. That includes a disk
@@ -87,12 +89,13 @@ They cover the runs that get that far: nothing proves that a damaged file can't 
   a host, and where a `<base>` or the home page's address does. That includes which hosts are private.
   Short paths are compared with a URL library.
 - The order of an opened file's links, and which of two trails with as many clicks is shown.
-- The keys, keeping your place after r, and all that's drawn. Control characters in names, addresses,
-  a link's words and the command line are tested never to reach the terminal.
+- The keys, keeping your place in the list after r, and all that's drawn. That includes how a step of a
+  trail is shortened. Control characters in names, addresses, a link's words and the command line are
+  tested never to reach the terminal.
 
-Generated sites have style sheets, pictures, folder addresses, bases, escaped names, unread files and
-other home pages. They're checked from their text to the screen, before and after r, against a plain
-model. A script opens a site of 5,000 pages in the built program.
+Generated sites have style sheets, pictures, lazy loading, folder addresses, bases, private hosts,
+escaped names, unread files and other home pages. They're checked from their text to the screen, before
+and after r, against a plain model. A script opens a site of 5,000 pages in the built program.
 
 ## What's checked as it runs
 The program can't change your site: the runtime lets it read the folder that you name, and nothing else.

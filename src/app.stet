@@ -62,11 +62,14 @@ pub fn App.go_back(edit self) { _ = @visits.pop() }
 pub fn App.replace_site(edit self, take site: Site) {
   claim identical(@site.value, old site) and @filter == old @filter and @reread_failure is none
   claim @has_current_visits()
+  claim @visits.map(visit => visit.file) == way_back(old @visits, old @site, @site)
 
   var next = App.new(@folder_name, site)
   next.filter = @filter
   if @selected_file() is some(file) { next.select(next.site.find(@site.files[file].path)) }
-  for visit in @visits {
+  for at, visit in @visits {
+    invariant next.visits.map(each => each.file) == way_back(@visits[..at], @site, next.site)
+
     if next.site.find(@site.files[visit.file].path) is some(file) { next.open(file) }
   }
 
@@ -76,4 +79,14 @@ pub fn App.replace_site(edit self, take site: Site) {
 // No opened file shows the trail or the links of an earlier reading of the folder.
 spec fn App.has_current_visits(self) -> Bool {
   every visit in @visits { visit.is_of(@site) }
+}
+
+// The files of `now` that have the paths of those opened in `before`, in the same order. One that's
+// gone is left out, and going back never shows the same file twice in a row.
+spec fn way_back(visits: [Visit], before: Site, now: Site) -> [Int] {
+  last = visits.last() else return []
+  earlier = way_back(visits[..visits.size - 1], before, now)
+  opened = before.files.get(last.file) else return earlier
+  file = now.files.find_where(each => each.path == opened.path) else return earlier
+  if earlier.last() == file { earlier } else { earlier + [file] }
 }
