@@ -40,6 +40,8 @@ place that isn't checked.
   page, an SVG file, a manifest or a comment. Nor are they in `srcdoc`, `cite`, `<param>`, an SVG
   attribute such as `fill`, a `data-` attribute other than `data-src` and `data-srcset`, or a `<meta>`
   other than a redirect, og:image and twitter:image. The #part of `icons.svg#cart` isn't checked.
+- A page is known by the end of its name. One with another ending, such as .cgi or .php5, or with
+  none, is taken for a plain file, and isn't listed under Unread.
 - Links to other sites aren't tried, and a full address on the site's own host counts as one of them.
 - A private host is known by its spelling, as NOTES.md gives it. Others pass as other sites, such as
   shop.lan, a private IPv6 address, or 10.1 for 10.0.0.1.
@@ -67,7 +69,7 @@ They cover the runs that get that far: nothing proves that a damaged file can't 
   A symbolic link counts as a file, even if it leads nowhere.
 - A link's anchor is looked for in the page that it leads to, if that page could be read.
 - A file is unreachable exactly when no trail of links that work on a server leads to it from the
-  home page. Naming a page in a `<link>` or as a picture doesn't lead to it.
+  home page. Naming an HTML page in a `<link>` or as a picture doesn't lead to it.
 - An opened file's trail leads there from the home page, and none has fewer clicks. An unreachable
   file gets the shortest trail that works on a laptop, if there is one, and that trail has a link or
   a home page with the wrong capitals.
