@@ -4,33 +4,42 @@
 1. An address is resolved from the file that contains it, so a style sheet's pictures are looked for
    from the style sheet, and not from the page that uses it.
 2. A link that matches a file only when capitals are ignored is always reported.
-3. A link is never called fine unless the folder has a file of exactly that name.
+3. A link is never called fine unless the folder has a file of exactly that name. Only with
+   `--bare-pages` may the file's name have .html added.
 4. A file is unreachable exactly when no trail of working links leads to it from the home page. Pages
    that link only to each other are unreachable.
 5. The trail that I'm shown really leads from the home page to the file, and none has fewer clicks.
 6. A filter never hides a file that has its problem, and I'm told of any page that couldn't be read.
 7. Looking at my site never changes it.
-8. A page whose links weren't checked is never said to have no problems.
+8. A page whose links weren't checked is never said to have no problems. The pages that a server builds
+   are just those whose names end in .php, .phtml, .shtml, .asp, .aspx, .jsp or .cfm.
 9. A lazily loaded address, in `data-src` or `data-srcset`, gets the same verdict as it would in `src`
    or `srcset`.
-10. A web address on a private network is always reported, and a public host is never taken for one.
+10. A web address on a private network is always reported, and a public host is never taken for one. The
+    private hosts are just those that are listed below.
+11. A link to a place in my site gets the same verdict, whether it's written from its file, from the
+    top of the host, or in full.
+12. With `--at`, a link that has no scheme or host is never passed as outside the site.
 
 ## Other rules
-- The folder is the top of the site, so `/a.html` is looked for there.
+- The folder is the top of the host, so `/a.html` is looked for there, unless `--at` gives a path.
 - A page's `<base href>` is resolved from the page, and its other addresses from that, as in a browser.
-- An address that climbs out of the folder with `..` is a missing target, even if it comes back in. So
+- An address that climbs above the host's top with `..` is a missing target, even if it comes back. So
   is a `file:` address, a Windows path, a link to localhost, or a path with an escaped slash (%2F).
 - So is a web address that lacks its `//` or its host, such as `https:/example.org` or `example.org:8000`.
 - So is an http:, https: or `//` address on a private network. Its host ends in .test or .local, is a
   name with no dot, or is four decimal numbers that begin 10., 192.168., 169.254., or 172.16. to 172.31.
-  Capitals, a port and a dot at the end make no difference.
+  Capitals, a port and a dot at the end make no difference. No other host is private.
 - As in a browser, an escaped or wide dot in a host is a dot, and a lone number is an IPv4 address. So
   `http://134744072/` is a public host, and the slip `//2024/a.png` is reported as private.
 - A `<base>` on localhost or a private network spoils each of its page's addresses that has no host.
 - A `url()` that has a space, a quote or a bracket inside, and no quotes around it, is a missing target
   even if the file is there, since browsers ignore it.
-- A folder's address leads to its index.html, or else its index.htm. No extension is guessed, so
-  `about` doesn't find about.html.
+- A folder's address leads to its index.html, or else its index.htm. Without `--bare-pages` no
+  extension is guessed, so `about` doesn't find about.html.
+- With `--bare-pages`, an address that doesn't end in a slash finds the file of that very name, or else
+  that name with .html added, or else the folder's index page. An exact match among those beats one that
+  ignores capitals. The address that `--home` gives is looked up in the same way.
 - A link with the wrong capitals doesn't make its file reachable. Opening a file that only such links
   reach shows the trail that works on a laptop, so that nobody takes it for a leftover.
 - A name that differs only in how its accents are encoded is reported with the wrong capitals.
@@ -63,3 +72,23 @@
   folder that can't be read, is reported as missing.
 - It exits with 0 after q, 130 after Ctrl-C, 1 if the folder or the terminal can't be used, and 2 for a
   wrong command line.
+
+## Other rules with `--at`
+- `--at` is http:// or https://, a public host and perhaps a path. Any other form, or a user, a port, a
+  query or a #part, is a wrong command line. So is a path that has %2F or climbs above the host's top.
+- Hosts match whatever their capitals, a last dot or a leading `www.`. http:, https: and `//` are alike,
+  and so are no port, 80 and 443. A user before the host makes no difference to a link. Another
+  subdomain, port or scheme is outside the site.
+- A private host is never the site's own, so with `--at https://www.shop`, `http://shop/` is reported.
+- The path is matched by whole names, and with no last slash it leads to the index page.
+- An address with no host that ends up outside the path "leaves the site's folder", unless it has %2F or
+  climbs above the host's top, and says that instead. It may climb out of the path and come back in.
+- A full address that a browser would take outside the path is a neighbor's, and isn't checked at all.
+- If the path matches only with capitals ignored, the link is under Capitals and shows the file's path
+  from the top of the host, or is under Missing if there's no such file. Any other file, missing or not,
+  is shown by its path in the folder, which is also how `--home` names one.
+- A `<base>` on the site's host counts as in a browser, even outside the path. One on another public
+  host, port or scheme spoils its page's addresses that have no host: "its <base> is on another host".
+- `--was` needs `--at`, and takes just a host, which can't match that of `--at`. An http:, https: or `//`
+  address on it, with any port or path, "still points to an old host", even if that host is private. A
+  `<base>` on it is treated as it would be without `--was`.
