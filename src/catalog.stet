@@ -66,19 +66,23 @@ fn loosely(path: Str) -> Text {
 }
 
 // The files that a server tries for a place, in order.
-fn candidates(place: Place) -> List<Text> {
-  claim result == names_for(place)
+fn candidates(place: Place, has_bare_pages: Bool) -> List<Text> {
+  claim result == names_for(place, has_bare_pages)
 
   path = place.path()
   if place.name.is_empty() { return ["{path}index.html", "{path}index.htm"] }
+  if has_bare_pages {
+    return [path, "{path}.html", "{path}/index.html", "{path}/index.htm"]
+  }
+
   [path, "{path}/index.html", "{path}/index.htm"]
 }
 
-pub fn Catalog.locate(self, destination: Destination) -> Target {
-  claim is_target_of(destination, @paths, result)
+pub fn Catalog.locate(self, destination: Destination, has_bare_pages: Bool) -> Target {
+  claim is_target_of(destination, has_bare_pages, @paths, result)
 
   match destination {
-    :inside(place) => @find(candidates(place))
+    :inside(place) => @find(candidates(place, has_bare_pages))
     :flawed(flaw) => :flawed(flaw)
     :elsewhere => :elsewhere
   }
@@ -105,9 +109,14 @@ fn Catalog.find(self, wanted: [Text]) -> Target {
 }
 
 // What the lookup has to answer in a folder that has `paths`. These call none of the code above.
-pub spec fn is_target_of(destination: Destination, paths: [Text], target: Target) -> Bool {
+pub spec fn is_target_of(
+  destination: Destination,
+  has_bare_pages: Bool,
+  paths: [Text],
+  target: Target,
+) -> Bool {
   match destination {
-    :inside(place) => is_best_match(names_for(place), paths, target)
+    :inside(place) => is_best_match(names_for(place, has_bare_pages), paths, target)
     :flawed(flaw) => target == :flawed(flaw)
     :elsewhere => target is :elsewhere
   }
@@ -139,12 +148,14 @@ pub spec fn has_loosely(paths: [Text], names: [[u8]]) -> Bool {
   }
 }
 
-// An address may name a file, unless it ends in a slash. After that comes a folder's index page.
-pub spec fn names_for(place: Place) -> [[u8]] {
+// An address may name a file, unless it ends in a slash. After that comes the name with .html
+// added, but only on a host that has bare pages, and then a folder's index page.
+pub spec fn names_for(place: Place, has_bare_pages: Bool) -> [[u8]] {
   path = place.spelled()
   index_pages = ["index.html".bytes, "index.htm".bytes]
   if place.name.size == 0 { return [path + index_pages[0], path + index_pages[1]] }
-  [path, path + ['/'] + index_pages[0], path + ['/'] + index_pages[1]]
+  files = if has_bare_pages { [path, path + ".html".bytes] } else { [path] }
+  files + [path + ['/'] + index_pages[0], path + ['/'] + index_pages[1]]
 }
 
 // A name's characters, decomposed and then case-folded as the Unicode Standard defines those.

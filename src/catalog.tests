@@ -1,5 +1,6 @@
-fn locate(paths: List<Text>, written: Str) -> Target {
-  Catalog.of(paths).locate(address.resolve(:inside(Place.of_file("index.html")), written))
+fn locate(paths: List<Text>, written: Str, has_bare_pages: Bool = false) -> Target {
+  destination = address.resolve(:inside(Place.of_file("index.html")), written)
+  Catalog.of(paths).locate(destination, has_bare_pages)
 }
 
 test "capitals matter in a file's name, its extension and its folders" {
@@ -69,6 +70,23 @@ test "a folder's address leads to its index page" {
 
 test "a file isn't a folder, and no extension is guessed" {
   expect locate(["a.html"], each("a.html/", "a")) is :missing(_)
+}
+
+test "with bare pages, the first name that's there wins, and an exact one beats other capitals" {
+  names: List<Text> = ["a", "a.html", "a/index.html", "a/index.htm"]
+  first = each(0..4)
+  expect locate(names[first..].reversed(), "a", has_bare_pages: true) == :exact(3 - first)
+
+  capitalized = names.map(name => name.upper_ascii())
+  expect locate(capitalized[first..].reversed(), "a", has_bare_pages: true)
+    == :other_capitals(3 - first)
+  expect locate(capitalized + [names[first]], "a", has_bare_pages: true) == :exact(4)
+}
+
+test "with bare pages, only .html is added, and never after a slash" {
+  expect locate(["a.htm", "a.xhtml", "a.php"], "a", has_bare_pages: true) == :missing("a")
+  expect locate(["a.html", "a/.html"], each("a/", "a/."), has_bare_pages: true)
+    == :missing("a/index.html")
 }
 
 test "an address that leaves the folder matches no file" {

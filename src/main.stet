@@ -8,6 +8,7 @@ import terminal
 import extra/term_ui as ui
 import ./app { App }
 import ./folder
+import ./hosting { Hosting }
 import ./site { Site }
 import ./view
 
@@ -15,6 +16,7 @@ import ./view
 data Options {
   folder: cli.File,
   home: Text = "/",  // the home page's address in FOLDER, if it isn't index.html
+  bare_pages: Bool,  // the host serves about.html at about
 }
 
 Options is cli.Cli { folder as "FOLDER", home as "--home PAGE" }
@@ -23,7 +25,8 @@ Options is cli.Cli { folder as "FOLDER", home as "--home PAGE" }
 const time_to_stop = 5s
 
 fn read_site(options: Options) -> Site {
-  Site.of(folder.read_all(options.folder.path()), options.home)
+  hosting = Hosting { has_bare_pages: options.bare_pages }
+  Site.of(folder.read_all(options.folder.path()), options.home, hosting)
 }
 
 // Takes over the terminal, runs the view until it ends, and then puts the terminal back.

@@ -2,6 +2,7 @@
 import sockets { FakeSignals }
 import system { FakeDisk, FakeEnv, FakeLog, FakeStdin, FakeStdout }
 import unix { FakeTerminal }
+import extra/tui
 
 fn disk_with_site() -> FakeDisk {
   var disk = FakeDisk.new()
@@ -129,4 +130,19 @@ test "looking at a site changes nothing on the disk" {
 test "a wrong command line exits with 2" with Env = FakeEnv { arguments: [] } {
   run_as_written()
   expect main() == 2
+}
+
+// What was on the screen just before the program gave the terminal back.
+fn last_screen() -> List<Text> {
+  var screen = tui.Pane.new(80, 24, 0)
+  _ = screen.push(Stdout.out.cut_bytes("\x1b[?1049l").0)
+  screen.frame(0).text().lines().map(line => line.replace("│", " ").words().list().join(" "))
+}
+
+test "--bare-pages finds about.html at about" {
+  run_as_written()
+  Fs.write_file("site/index.html", "<a href=about>")
+  Env.arguments = ["site", "--bare-pages"]
+  Stdin.after(1s, "q")
+  expect main() == 0 and last_screen().has("about.html 1 0 1")
 }

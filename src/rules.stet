@@ -5,6 +5,7 @@ import ./app { App }
 import ./catalog { has_exactly, has_loosely, names_for }
 import ./filter { Filter }
 import ./folder { Source }
+import ./hosting { Hosting }
 import ./reference { Reference }
 import ./site { Link, Site, destination_of, paths_of, scan }
 
@@ -14,14 +15,15 @@ pub proof fn a_bad_address_is_listed(
   app: App,
   sources: [Source],
   home: Str,
+  hosting: Hosting,
   file: Size,
   found: Reference,
 ) {
-  require identical(app.site.value, Site.of(sources, home))
+  require identical(app.site.value, Site.of(sources, home, hosting))
   require file < sources.size and scan(sources[file]).references.has(found)
   claim if destination_of(sources[file], found) is :inside(place)
-      and not has_exactly(paths_of(sources), names_for(place)) {
-    is_alike = has_loosely(paths_of(sources), names_for(place))
+      and not has_exactly(paths_of(sources), names_for(place, hosting.has_bare_pages)) {
+    is_alike = has_loosely(paths_of(sources), names_for(place, hosting.has_bare_pages))
     if app.filter == (if is_alike { :capitals } else { :missing_targets }) {
       app.listed().has(file)
     }
@@ -30,10 +32,11 @@ pub proof fn a_bad_address_is_listed(
   links = app.site.links
   becomes_a_link(links, file, found)
   if links.first_where(each => each.from == file and each.reference == found) is some(link) {
-    prove site.is_followed(link, sources)
+    prove site.is_followed(link, sources, hosting)
     destination = destination_of(sources[file], found)
-    if destination is :inside(place) and not has_exactly(paths_of(sources), names_for(place)) {
-      if has_loosely(paths_of(sources), names_for(place)) {
+    if destination is :inside(place)
+        and not has_exactly(paths_of(sources), names_for(place, hosting.has_bare_pages)) {
+      if has_loosely(paths_of(sources), names_for(place, hosting.has_bare_pages)) {
         prove Filter.capitals.members(app.site).has(file)
       } else {
         prove Filter.missing_targets.members(app.site).has(file)
@@ -43,16 +46,28 @@ pub proof fn a_bad_address_is_listed(
 }
 
 // Unread lists just the files that couldn't be read.
-pub proof fn an_unread_file_is_listed(app: App, sources: [Source], home: Str, file: Size) {
-  require identical(app.site.value, Site.of(sources, home)) and app.filter is :unread
+pub proof fn an_unread_file_is_listed(
+  app: App,
+  sources: [Source],
+  home: Str,
+  hosting: Hosting,
+  file: Size,
+) {
+  require identical(app.site.value, Site.of(sources, home, hosting)) and app.filter is :unread
   require file < sources.size
   claim app.listed().has(file) == (sources[file].why_unread is not none)
 }
 
 // In a file with no <base>, a plain relative address is called fine only if following it from that
 // file's own folder gives the very name of the file that it's said to lead to.
-pub proof fn a_fine_link_starts_at_its_file(sources: [Source], home: Str, link: Link, to: Size) {
-  require Site.of(sources, home).links.has(link) and link.target == :exact(to)
+pub proof fn a_fine_link_starts_at_its_file(
+  sources: [Source],
+  home: Str,
+  hosting: Hosting,
+  link: Link,
+  to: Size,
+) {
+  require Site.of(sources, home, hosting).links.has(link) and link.target == :exact(to)
   require link.from < sources.size and scan(sources[link.from]).base is none
   require address.is_plain(link.reference.address) and link.reference.address[0] != '/'
   claim {
@@ -62,10 +77,10 @@ pub proof fn a_fine_link_starts_at_its_file(sources: [Source], home: Str, link: 
     address.is_end_of_walk(own[..own.size - 1], link.reference.address.parts('/'), destination)
       and destination is :inside(place)
       and to < sources.size
-      and names_for(place).has(sources[to].path)
+      and names_for(place, hosting.has_bare_pages).has(sources[to].path)
   }
 
-  prove site.is_followed(link, sources)
+  prove site.is_followed(link, sources, hosting)
 }
 
 proof fn becomes_a_link(links: [Link], file: Size, found: Reference) {

@@ -3,6 +3,7 @@ import ./address { Destination }
 import ./catalog { Catalog, Target }
 import ./decoding
 import ./folder { Kind, Source }
+import ./hosting { Hosting }
 import ./page { Page }
 import ./reference { Reference }
 import ./style_sheet
@@ -90,19 +91,21 @@ spec fn file_found(target: Target, ignores_capitals: Bool) -> Size? {
 }
 
 // `home` is the home page's address from the top of the folder.
-pub fn Site.of(sources: [Source], home: Str = "/") -> Site {
+pub fn Site.of(sources: [Source], home: Str = "/", hosting: Hosting = Hosting {}) -> Site {
   claim are_files_of(result.files, sources)
-  claim are_links_of(result.links, sources)
+  claim are_links_of(result.links, sources, hosting)
   claim catalog.is_target_of(
     address.resolve(address.base_of("", none), home),
+    hosting.has_bare_pages,
     paths_of(sources),
     result.home,
   )
 
   names = Catalog.of(sources.map(source => copy source.path))
-  links = find_links(sources, names)
+  links = find_links(sources, names, hosting)
   files = list_files(sources, links)
-  home_target = names.locate(address.resolve(address.base_of("", none), home))
+  home_target =
+    names.locate(address.resolve(address.base_of("", none), home), hosting.has_bare_pages)
   trails = find_trails(files, links, home_target, ignores_capitals: false)
   laptop_trails = find_trails(files, links, home_target, ignores_capitals: true)
   Site { files, links, home: home_target, trails, laptop_trails }
@@ -119,9 +122,9 @@ spec fn are_files_of(files: [File], sources: [Source]) -> Bool {
 }
 
 // Each address that's found in a file becomes one link, and there are no others.
-spec fn are_links_of(links: [Link], sources: [Source]) -> Bool {
+spec fn are_links_of(links: [Link], sources: [Source], hosting: Hosting) -> Bool {
   (every from, source in sources { references_from(from, links) == scan(source).references })
-    and every link in links { is_followed(link, sources) }
+    and every link in links { is_followed(link, sources, hosting) }
 }
 
 pub spec fn references_from(from: Int, links: [Link]) -> [Reference] {
@@ -130,10 +133,11 @@ pub spec fn references_from(from: Int, links: [Link]) -> [Reference] {
 
 // A link's address is resolved from its own file and looked up among all the files. Its anchor is
 // looked for in the page that it leads to, if that could be read.
-pub spec fn is_followed(link: Link, sources: [Source]) -> Bool {
+pub spec fn is_followed(link: Link, sources: [Source], hosting: Hosting) -> Bool {
   own = sources.get(link.from) else return false
   written = link.reference.address
-  catalog.is_target_of(destination_of(own, link.reference), paths_of(sources), link.target)
+  destination = destination_of(own, link.reference)
+  catalog.is_target_of(destination, hosting.has_bare_pages, paths_of(sources), link.target)
     and link.lacks_anchor
       == (link.target is :exact(to) | :other_capitals(to)
         and sources.get(to) is some(other)
@@ -165,28 +169,29 @@ pub fn scan(source: Source) -> Page {
   }
 }
 
-fn find_links(sources: [Source], names: Catalog) -> List<Link> {
+fn find_links(sources: [Source], names: Catalog, hosting: Hosting) -> List<Link> {
   proved require names.paths == paths_of(sources)
-  claim are_links_of(result, sources)
+  claim are_links_of(result, sources, hosting)
 
   scanned = sources.map(source => scan(source))
   var links = List<Link>()
   for from, source in sources {
-    invariant every link in links { link.from < from and is_followed(link, sources) }
+    invariant every link in links { link.from < from and is_followed(link, sources, hosting) }
     invariant every done in 0..from { references_from(done, links) == scanned[done].references }
 
     base = address.base_of(source.path, scanned[from].base)
     for at, reference in scanned[from].references {
-      invariant every link in links { link.from <= from and is_followed(link, sources) }
+      invariant every link in links { link.from <= from and is_followed(link, sources, hosting) }
       invariant every done in 0..from { references_from(done, links) == scanned[done].references }
       invariant references_from(from, links) == scanned[from].references[..at]
 
-      target = names.locate(match reference.handling {
+      destination: Destination = match reference.handling {
         :from_base => address.resolve(base, reference.address)
         :from_own_file => address.resolve(address.base_of(source.path, none), reference.address)
         :refused => :flawed(:unquoted)
-      })
+      }
 
+      target = names.locate(destination, hosting.has_bare_pages)
       lacks_anchor = target.file() is some(to)
         and has_known_anchors(sources[to])
         and not scanned[to].has_anchor(address.fragment(reference.address))
