@@ -63,9 +63,8 @@ pub fn base_of(path: Str, base_href: Str?) -> Destination {
   if base is not :elsewhere { return base }
 
   // Another host is taken for the one that will serve this folder, or no link would be checked.
-  whole = without_query(without_spacing(written))
-  (_, from_top) = split_host(split_scheme(whole)?.1 else whole) else return file
-  follow([], from_top)
+  full = split_full(written) else return file
+  follow([], full.path)
 }
 
 // Resolves `address` from `base`, which is that of the file that contains it.
@@ -97,6 +96,16 @@ pub fn resolve(base: Destination, address: Str) -> Destination {
   :inside(place) = base else return base
   if path.is_empty() { return base }
   follow(place.folders, path)
+}
+
+// The parts of an address that has a host. `path` is from the host's top, with no first slash.
+pub data Full { host: Text, path: Text }
+
+// Returns none if the address has no // for a host to follow.
+pub fn split_full(address: Str) -> Full? {
+  whole = without_query(without_spacing(address))
+  (host, path) = try split_host(split_scheme(whole)?.1 else whole)
+  Full { host, path }
 }
 
 // Returns what follows the #, as it's written.
@@ -175,6 +184,14 @@ fn split_host(address: Str) -> (Str, Str)? {
   (host, path else "")
 }
 
+pub fn is_public(host: Str) -> Bool { not is_loopback(host) and not is_private(host) }
+
+// A browser takes an escaped dot or a wide one for a dot. A last dot makes no difference.
+pub fn host_name(written: Str) -> Text {
+  dotted = percent_decoded(written).replace("。", ".").replace("．", ".").replace("｡", ".")
+  dotted.trim_suffix(".").lower_ascii()
+}
+
 fn is_loopback(written: Str) -> Bool {
   host = written.trim_suffix(".").lower_ascii()
   host is "localhost" | "0.0.0.0" | "::1"
@@ -186,9 +203,7 @@ fn is_private(written: Str) -> Bool {
   is_ipv6 = written.has(':')
   if is_ipv6 { return false }
 
-  // A browser takes an escaped dot or a wide one for a dot.
-  dotted = percent_decoded(written).replace("。", ".").replace("．", ".").replace("｡", ".")
-  host = dotted.trim_suffix(".").lower_ascii()
+  host = host_name(written)
   labels = host.split('.').list()
   match labels {
     [name] => not is_public_number(name)
@@ -214,7 +229,7 @@ fn is_public_number(host: Str) -> Bool {
 }
 
 // Follows a relative path from the folder `start`.
-fn follow(start: [Text], path: Str) -> Destination {
+pub fn follow(start: [Text], path: Str) -> Destination {
   claim if has_plain_bytes(path) { is_end_of_walk(start, path.parts('/'), result) }
   claim result is not :elsewhere
 
@@ -253,7 +268,7 @@ pub spec fn is_plain(address: [u8]) -> Bool {
   address.size > 0 and has_plain_bytes(address) and not address.starts_with("//")
 }
 
-spec fn has_plain_bytes(text: [u8]) -> Bool {
+pub spec fn has_plain_bytes(text: [u8]) -> Bool {
   every byte in text {
     byte is 'a'..='z' | 'A'..='Z' | '0'..='9' | '-' | '_' | '.' | '/'
   }

@@ -16,24 +16,26 @@ import ./view
 data Options {
   folder: cli.File,
   home: Text = "/",  // the home page's address in FOLDER, if it isn't index.html
+  at: Text?,         // the address where FOLDER will be, such as https://ann.example/bakery/
   bare_pages: Bool,  // the host serves about.html at about
 }
 
-Options is cli.Cli { folder as "FOLDER", home as "--home PAGE" }
+Options is cli.Cli {
+  folder as "FOLDER", home as "--home PAGE", at as "--at ADDRESS"
+}
 
 // How long the program has to finish after a signal such as SIGTERM.
 const time_to_stop = 5s
 
-fn read_site(options: Options) -> Site {
-  hosting = Hosting { has_bare_pages: options.bare_pages }
+fn read_site(options: Options, hosting: Hosting) -> Site {
   Site.of(folder.read_all(options.folder.path()), options.home, hosting)
 }
 
 // Takes over the terminal, runs the view until it ends, and then puts the terminal back.
-fn run_on_screen(edit app: App, options: Options) -> ui.Ending {
+fn run_on_screen(edit app: App, options: Options, hosting: Hosting) -> ui.Ending {
   (ending, received) = terminal.full_screen(time_to_stop, screen => with ScreenIo = screen.io() {
     ui.run(edit app, (edit draft, edit provider) => with ui.View = edit provider {
-      view.show(edit draft, () => read_site(options))
+      view.show(edit draft, () => read_site(options, hosting))
     })
   })
 
@@ -44,9 +46,13 @@ fn run_on_screen(edit app: App, options: Options) -> ui.Ending {
 
 fn main() -> u8 {
   options = cli.read<Options>("handover") catch e { return cli.report(e) }
-  site = read_site(options) catch e { return io.report(1, "handover: {e}") }
+  hosting = Hosting.read(options.at, options.bare_pages) catch mistake {
+    return cli.report(cli.invalid("handover", mistake.message))
+  }
+
+  site = read_site(options, hosting) catch e { return io.report(1, "handover: {e}") }
   var app = App.new(options.folder.text(), site)
-  ending = run_on_screen(edit app, options) catch e {
+  ending = run_on_screen(edit app, options, hosting) catch e {
     return io.report(1, "handover: can't use the terminal: {e}")
   }
 

@@ -146,3 +146,35 @@ test "--bare-pages finds about.html at about" {
   Stdin.after(1s, "q")
   expect main() == 0 and last_screen().has("about.html 1 0 1")
 }
+
+test "the heading shows the address, even after a long folder name" {
+  run_as_written()
+  top = each("site", "long/".repeat(14) + "site")
+  Fs.write_file("{top}/index.html", "")
+  Env.arguments = [top, "--at", "https://ann.example/bakery"]
+  Stdin.after(1s, "q")
+  expect main() == 0
+  expect last_screen()[..2].any(line => line.ends_with("https://ann.example/bakery"))
+}
+
+test "a wrong address is a wrong command line, and the message says why" {
+  run_as_written()
+  (options, why) = each(
+    ("--at bakery.example", "begin with http:// or https://"),
+    ("--at https://bakery.example/?p=1", "can't have a query"),
+    ("--at https://bakery.example:8443/", "can't have a port"),
+    ("--at http://localhost/", "needs a public host"),
+    ("--at http://shop.test/", "needs a public host"),
+  )
+  Env.arguments = "site {options}".words().map(word => copy word)
+  expect main() == 2 and Log.lines[0].contains(why)
+}
+
+test "control characters in --at never reach the terminal" {
+  run_as_written()
+  control = each(controls)
+  Env.arguments = ["site", "--at", "https://ann.example/path{control}~"]
+  Stdin.after(1s, "q")
+  expect main() == 0 and Stdout.out.contains("ann.example/path")
+  expect_no_control(Stdout.out, control)
+}

@@ -24,6 +24,7 @@ pub type Site {
   pub readonly files: List<File>,
   pub readonly links: List<Link>,
   pub readonly home: Target,
+  pub readonly hosting: Hosting,
   pub readonly trails: Trails,
   // The trails on a computer that ignores capitals.
   pub readonly laptop_trails: Trails,
@@ -108,7 +109,7 @@ pub fn Site.of(sources: [Source], home: Str = "/", hosting: Hosting = Hosting {}
     names.locate(address.resolve(address.base_of("", none), home), hosting.has_bare_pages)
   trails = find_trails(files, links, home_target, ignores_capitals: false)
   laptop_trails = find_trails(files, links, home_target, ignores_capitals: true)
-  Site { files, links, home: home_target, trails, laptop_trails }
+  Site { files, links, home: home_target, hosting, trails, laptop_trails }
 }
 
 pub spec fn paths_of(sources: [Source]) -> [Text] { sources.map(source => source.path) }

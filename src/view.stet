@@ -52,12 +52,15 @@ fn file_screen(edit app: App) {
 fn heading(app: App) {
   files = app.site.files.size.with_noun("file", "files")
   links = app.site.links.size.with_noun("link", "links")
+  at = app.site.hosting.live.map(live => ", at {live.written}") else ""
+
+  // A long folder name mustn't push the address off the screen.
   ui.styled_text(
     [
       Run { text: app.folder_name, style: strong },
-      Run { text: "  {files}, {links}", style: muted },
+      Run { text: "  {files}, {links}{at}", style: muted },
     ],
-    wraps: false,
+    wraps: not at.is_empty(),
   )
   if app.reread_failure is some(text) { ui.text(text, style: broken) }
   if wording.home_warning(app.site) is some(text) { ui.text(text, style: broken) }
