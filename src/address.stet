@@ -1,4 +1,5 @@
-// Works out where an address leads, as a browser would if the folder were the top of a website.
+// Works out where an address leads, as a browser would if the folder were the top of a website. If
+// it's known where the folder will be, the hosting module takes it from there.
 import addr
 import system
 
@@ -16,6 +17,7 @@ pub table Flaw    | explanation: Str {
   // As in https:/example.org, which an https server takes for a path of its own.
   no_host         | "doesn't begin with https:// and a host"
   unquoted        | "browsers ignore this url() unless it's in quotes"
+  leaves_folder   | "leaves the site's folder"
 }
 
 pub type Destination =
@@ -48,16 +50,18 @@ pub fn Place.path(self) -> Text {
   path + @name
 }
 
-// Where a file's addresses are resolved from: the file itself, unless it has a <base href>.
-pub fn base_of(path: Str, base_href: Str?) -> Destination {
+// Where a file's addresses are resolved from: the file itself, unless it has a <base href>. `top`
+// has the folders that the host puts before `path`.
+pub fn base_of(path: Str, base_href: Str?, top: [Text] = []) -> Destination {
   claim if base_href is none {
-    result is :inside(place) and place.folders + [place.name] == path.parts('/')
+    result is :inside(place) and place.folders + [place.name] == top + path.parts('/')
   }
 
   // No base can stop a page's relative addresses from being checked.
   claim result is not :elsewhere
 
-  file = Destination.inside(Place.of_file(path))
+  own = Place.of_file(path)
+  file = Destination.inside(Place { folders: top + own.folders, name: own.name })
   written = base_href else return file
   base = resolve(file, written)
   if base is not :elsewhere { return base }
@@ -99,13 +103,19 @@ pub fn resolve(base: Destination, address: Str) -> Destination {
 }
 
 // The parts of an address that has a host. `path` is from the host's top, with no first slash.
-pub data Full { host: Text, path: Text }
+pub data Full {
+  is_web: Bool,  // whether it begins with http:, https: or //
+  host: Text,
+  port: Text,
+  path: Text,
+}
 
 // Returns none if the address has no // for a host to follow.
 pub fn split_full(address: Str) -> Full? {
   whole = without_query(without_spacing(address))
-  (host, path) = try split_host(split_scheme(whole)?.1 else whole)
-  Full { host, path }
+  (scheme, rest) = split_scheme(whole) else ("https", whole[..])
+  (host, port, path) = try split_host(rest)
+  Full { is_web: scheme.lower_ascii() is "http" | "https", host, port, path }
 }
 
 // Returns what follows the #, as it's written.
@@ -173,15 +183,16 @@ fn with_scheme(scheme: Str, rest: Str) -> Destination {
   :elsewhere
 }
 
-// Splits //ann@host:8000/path into its host and its path. Browsers pass over any further slashes.
-fn split_host(address: Str) -> (Str, Str)? {
+// Splits //ann@host:8000/path into its host, port and path. Browsers pass over any further slashes.
+fn split_host(address: Str) -> (Str, Str, Str)? {
   if not address.starts_with("//") { return none }
 
   (authority, path) = address[address.skip(0, "/")..].cut('/')
   (before_at, after_at) = authority.cut_last('@')
   host_and_port = after_at else before_at
   host = host_and_port.strip_prefix("[")?.cut(']').0 else host_and_port.cut(':').0
-  (host, path else "")
+  port = (host_and_port.cut_last(']').1 else host_and_port).cut(':').1
+  (host, port else "", path else "")
 }
 
 pub fn is_public(host: Str) -> Bool { not is_loopback(host) and not is_private(host) }

@@ -56,7 +56,7 @@ fn Catalog.add(edit self, path: Str) {
 }
 
 // A name as a laptop sees it, which ignores capitals and how accents are encoded.
-fn loosely(path: Str) -> Text {
+pub fn loosely(path: Str) -> Text {
   claim utf8_chars(result) == letters(path)
 
   decomposed = unicode.nfd(path)

@@ -1,6 +1,8 @@
-// How the folder will be served.
+// How the folder will be served, and where an address leads when it's served that way.
 import addr
-import ./address
+import url
+import ./address { Destination, Full, Place }
+import ./catalog { loosely }
 
 pub data Hosting {
   live: Live? = none,
@@ -10,8 +12,60 @@ pub data Hosting {
 // The address where the folder will be.
 pub data Live {
   written: Text,
-  host: Text,
+  host: Text,           // as host_key gives it
   folders: List<Text>,  // from the top of the host down to the site's folder
+}
+
+// Where a file's addresses are resolved from. Its place is from the top of the host.
+pub fn Hosting.base_of(self, path: Str, base_href: Str?) -> Destination {
+  live = @live else return address.base_of(path, base_href)
+  address.base_of(path, base_href, live.folders)
+}
+
+// Resolves an address from what `base_of` gave. The result's place is from the top of the folder.
+pub fn Hosting.resolve(self, base: Destination, written: Str) -> Destination {
+  on_host = address.resolve(base, written)
+  live = @live else return on_host
+  if on_host is :inside(place) { return live.in_folder(place) }
+
+  full = address.split_full(written) else return on_host
+  if on_host is :elsewhere and live.is_host_of(full) { live.follow(full.path) } else { on_host }
+}
+
+fn Live.is_host_of(self, full: Full) -> Bool {
+  has_usual_port = full.port.is_empty() or full.port.parse_digits(10) is some(80 | 443)
+  full.is_web and has_usual_port and host_key(full.host) == @host
+}
+
+// Hosts match if their keys are equal.
+fn host_key(host: Str) -> Text { copy loosely(address.host_name(host)).trim_prefix("www.") }
+
+// Follows the path of a full address on the site's host.
+fn Live.follow(self, path: Str) -> Destination {
+  destination = match address.follow([], path) {
+    :inside(place) => @in_folder(place)
+    flawed => if @is_neighbors(path) { return :elsewhere } else { flawed }
+  }
+
+  if destination is :flawed(:leaves_folder) { :elsewhere } else { destination }
+}
+
+// Whether a browser takes `path` outside the site's folder. It stops at the top of the host, and
+// takes %2F for part of a name. Neither is this site's fault if the address is a neighbor's.
+fn Live.is_neighbors(self, path: Str) -> Bool {
+  names = url.remove_dot_segments("/{path}").split('/').map(step => address.percent_decoded(step))
+  @in_folder(Place { folders: names, name: "" }) is :flawed(:leaves_folder)
+}
+
+// Takes a place from the top of the host, and gives it from the top of the site's folder.
+fn Live.in_folder(self, place: Place) -> Destination {
+  names = place.folders.filter(name => not name.is_empty()) + [place.name]
+  depth = @folders.size
+  if names.size < depth or names[..depth] != @folders { return :flawed(:leaves_folder) }
+
+  // The folder's own address needs no last slash.
+  if names.size == depth { return :inside(Place { folders: [], name: "" }) }
+  :inside(Place { folders: names[depth..names.size - 1], name: place.name })
 }
 
 // What's wrong with the options that say how the folder will be served.
@@ -47,7 +101,7 @@ fn Live.read(written: Str) -> Live {
 
   full = address.split_full(written) else panic("it has a host")
   :inside(top) = address.follow([], "{full.path}/") else fail Mistake.bad_path
-  Live { written, host, folders: top.folders.filter(name => not name.is_empty()) }
+  Live { written, host: host_key(host), folders: top.folders.filter(name => not name.is_empty()) }
 }
 
 // Returns none unless `written` is a host and nothing more. An IPv6 address loses its brackets.

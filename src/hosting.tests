@@ -97,3 +97,165 @@ test "any other --at is refused, with the reason" {
 test "any text can be given as --at" (text: Str) {
   _ = refusal(each("", "https://", "https://a.org/") + text)
 }
+
+// Each file's links in, and its clicks from the home page.
+fn counts(files: [(Str, Str)], hosting: Hosting) -> List<(Size, Size?)> {
+  built = Site.of(samples.sources(files), hosting: hosting)
+  List.filled_by(
+    files.size,
+    file => (built.files[file].links_in.size, built.trails.clicks_to(file)),
+  )
+}
+
+const outside = "outside the site, not checked"
+const leaves = "leaves the site's folder"
+
+test "a full address on the site's host is checked like any other link" {
+  page = """
+    <a href="https://bakery.example/about.html#team"><a href="HTTP://WWW.Bakery.example.:80/gone.html">
+    <a href="//bakery.example/Menu.html">
+    """
+  files: List<(Str, Str)> = [("index.html", page), ("about.html", ""), ("menu.html", "")]
+  expect outcomes(files, at("https://bakery.example"))
+    == ["no #team in about.html", "missing: gone.html", "capitals differ from menu.html"]
+  expect counts(files, at("https://bakery.example")) == [(0, 0), (1, 1), (1, none)]
+  expect outcomes(files, Hosting {}) == [outside, outside, outside]
+  expect counts(files, Hosting {}) == [(0, 0), (0, none), (0, none)]
+}
+
+test "a full address loads a picture or a style sheet, and a canonical one leads to no page" {
+  page = """
+    <link rel=canonical href="https://bakery.example/old.html">
+    <meta property="og:image" content="https://bakery.example/img/card.png">
+    <link rel=stylesheet href="https://bakery.example/css/s.css">
+    """
+  files: List<(Str, Str)> = [
+    ("index.html", page),
+    ("css/s.css", `p{background:url(../img/bg.png)}`),
+    ("img/bg.png", ""),
+    ("img/card.png", ""),
+    ("old.html", ""),
+  ]
+  expect counts(files, at("https://bakery.example")) == [(0, 0), (1, 0), (1, 0), (1, 0), (1, none)]
+}
+
+test "another host, port or scheme is outside the site" {
+  written = each(
+    "https://shop.bakery.example/a.html",
+    "https://bakery.example:8443/a.html",
+    "https://bakery.example.org/a.html",
+    "https://bakery.example@other.example/a.html",
+    "ftp://bakery.example/a.html",
+    "mailto:ann@bakery.example",
+    "https://mybakery.example/a.html",
+    "https://wwwbakery.example/a.html",
+    "https://www.www.bakery.example/a.html",
+    "https://bakery.example:80a/a.html",
+    "https://other.example/?to=https://bakery.example/a.html",
+    `https://other.example\@bakery.example/a.html`,
+  )
+  page = "<a href='{written}'>"
+  files: List<(Str, Str)> = [("index.html", page), ("a.html", "")]
+  expect outcomes(files, at("https://bakery.example")) == [outside]
+  expect counts(files, at("https://bakery.example")) == [(0, 0), (0, none)]
+}
+
+test "a host matches however either side spells it" {
+  spellings = [
+    "bäcker.example",
+    "WWW.BÄCKER.Example.",
+    "ba\u{308}cker%2eexample",
+    "www。bäcker．example",
+  ]
+  hosting = at("http://{each(spellings)}")
+  for start in ["//", "http://", " HTTPS://ann:pass@"] {
+    for host in spellings {
+      for port in ["", ":", ":80", ":443", ":0443"] {
+        expect hosting.resolve(hosting.base_of("b/c.html", none), "{start}{host}{port}/a.html")
+          == :inside(Place.of_file("a.html"))
+      }
+    }
+  }
+}
+
+// What's said of a link in docs/b.html, which comes after the tags in `before`.
+fn from_docs(
+  written: Str,
+  hosting: Hosting = at("https://ann.example/bakery/"),
+  before: Str = "",
+) -> Text {
+  page = "{before}<a href='{written}'>"
+  copy outcomes([("index.html", ""), ("a.html", ""), ("docs/b.html", page)], hosting)[0]
+}
+
+test "an IPv6 host has a port only after its bracket" {
+  hosting = at("https://[2001:db8::1]")
+  expect from_docs(each("//[2001:DB8::1]/a.html", "//[2001:db8::1]:443/a.html"), hosting)
+    == "a.html"
+  expect from_docs("//[2001:db8::1]:1/a.html", hosting) == outside
+}
+
+test "a private host is never the site's own" {
+  expect from_docs("http://shop/a.html", at("https://www.shop"))
+    == "only works on a private network"
+}
+
+test "in a subfolder, an address is resolved as a browser would there" {
+  expect from_docs(
+    each(
+      "../a.html",
+      "/bakery/a.html",
+      "../../bakery/a.html",
+      "https://ann.example/bakery/a.html?x=1",
+      "https://ann.example//b%61kery//a.html",
+      "https://ann.example/blog/../bakery/a.html",
+    )
+  ) == "a.html"
+  expect from_docs(each("/bakery", "/bakery/", "../../bakery", "//ann.example/bakery#top"))
+    == "index.html"
+  expect from_docs(each("", "#top", "?page=2")) == "docs/b.html"
+  expect from_docs("/bakery/gone.html") == "missing: gone.html"
+  expect from_docs(each("/a.html", "/", "../../a.html", "/bakery-old/a.html", "/bakery/.."))
+    == leaves
+  expect from_docs(
+    each("../../../bakery/a.html", "/../bakery/a.html", "//ann.example/../bakery/a.html")
+  ) == "climbs out of the folder"
+  expect from_docs(each("", "/bakery/", "//ann.example/bakery/") + "a%2Fb.html")
+    == "%2F isn't a slash on every server"
+}
+
+test "a full address outside the path is a neighbor's, whatever else it has" {
+  path = each(
+    "",
+    "/",
+    "/a.html",
+    "/bakery-old/a.html",
+    "/bakery/../a.html",
+    "/../a.html",
+    "/wiki/a%2Fb",
+    "/bakery%2Fa.html",
+  )
+  expect from_docs("https://ann.example{path}") == outside
+}
+
+test "a path of several names has to match in each" {
+  hosting = at("https://ann.example/my%20sites/bakery")
+  expect from_docs(each("/my sites/bakery/a.html", "../../../my%20sites/bakery/a.html"), hosting)
+    == "a.html"
+  expect from_docs(
+    each("/my sites", "/my sites/", "/bakery/a.html", "/other/bakery/a.html"),
+    hosting,
+  ) == leaves
+}
+
+test "the folder's own address is its index page, and never a bare page" {
+  files: List<(Str, Str)> = [("index.html", "<a href=/bakery>"), ("bakery.html", ""), (".html", "")]
+  expect outcomes(files, Hosting { ..at("https://ann.example/bakery"), has_bare_pages: true })
+    == ["index.html"]
+}
+
+test "the home page is still named from the top of the folder" {
+  sources = samples.sources([("index.html", ""), ("start.html", "")])
+  expect Site.of(sources, each("start.html", "/start.html"), at("https://ann.example/bakery")).home
+    == :exact(1)
+}

@@ -178,3 +178,15 @@ test "control characters in --at never reach the terminal" {
   expect main() == 0 and Stdout.out.contains("ann.example/path")
   expect_no_control(Stdout.out, control)
 }
+
+test "the options apply before and after r" {
+  run_as_written()
+  Fs.write_file("site/start.html", `<a href="https://ann.example/bakery/about">`)
+  Env.arguments = "site --at https://ann.example/bakery --bare-pages --home start.html".words()
+    .map(word => copy word)
+  if each(false, true) { Stdin.after(1s, "r") }
+  Stdin.after(2s, "q")
+  expect main() == 0
+  expect last_screen()[0] == "site 3 files, 2 links, at https://ann.example/bakery"
+  expect last_screen().has("about.html 2 0 1")
+}

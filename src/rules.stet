@@ -21,7 +21,7 @@ pub proof fn a_bad_address_is_listed(
 ) {
   require identical(app.site.value, Site.of(sources, home, hosting))
   require file < sources.size and scan(sources[file]).references.has(found)
-  claim if destination_of(sources[file], found) is :inside(place)
+  claim if destination_of(sources[file], found, hosting) is :inside(place)
       and not has_exactly(paths_of(sources), names_for(place, hosting.has_bare_pages)) {
     is_alike = has_loosely(paths_of(sources), names_for(place, hosting.has_bare_pages))
     if app.filter == (if is_alike { :capitals } else { :missing_targets }) {
@@ -33,7 +33,7 @@ pub proof fn a_bad_address_is_listed(
   becomes_a_link(links, file, found)
   if links.first_where(each => each.from == file and each.reference == found) is some(link) {
     prove site.is_followed(link, sources, hosting)
-    destination = destination_of(sources[file], found)
+    destination = destination_of(sources[file], found, hosting)
     if destination is :inside(place)
         and not has_exactly(paths_of(sources), names_for(place, hosting.has_bare_pages)) {
       if has_loosely(paths_of(sources), names_for(place, hosting.has_bare_pages)) {

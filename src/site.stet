@@ -137,7 +137,7 @@ pub spec fn references_from(from: Int, links: [Link]) -> [Reference] {
 pub spec fn is_followed(link: Link, sources: [Source], hosting: Hosting) -> Bool {
   own = sources.get(link.from) else return false
   written = link.reference.address
-  destination = destination_of(own, link.reference)
+  destination = destination_of(own, link.reference, hosting)
   catalog.is_target_of(destination, hosting.has_bare_pages, paths_of(sources), link.target)
     and link.lacks_anchor
       == (link.target is :exact(to) | :other_capitals(to)
@@ -147,10 +147,10 @@ pub spec fn is_followed(link: Link, sources: [Source], hosting: Hosting) -> Bool
         and not scan(other).has_anchor(address.fragment(written)))
 }
 
-pub spec fn destination_of(own: Source, found: Reference) -> Destination {
+pub spec fn destination_of(own: Source, found: Reference, hosting: Hosting) -> Destination {
   base_href = if found.handling is :from_own_file { none } else { scan(own).base }
   if found.handling is :refused { return :flawed(:unquoted) }
-  address.resolve(address.base_of(own.path, base_href), found.address)
+  hosting.resolve(hosting.base_of(own.path, base_href), found.address)
 }
 
 pub fn Site.find(self, path: Str) -> Size? { @files.find_where(file => file.path == path) }
@@ -180,15 +180,15 @@ fn find_links(sources: [Source], names: Catalog, hosting: Hosting) -> List<Link>
     invariant every link in links { link.from < from and is_followed(link, sources, hosting) }
     invariant every done in 0..from { references_from(done, links) == scanned[done].references }
 
-    base = address.base_of(source.path, scanned[from].base)
+    base = hosting.base_of(source.path, scanned[from].base)
     for at, reference in scanned[from].references {
       invariant every link in links { link.from <= from and is_followed(link, sources, hosting) }
       invariant every done in 0..from { references_from(done, links) == scanned[done].references }
       invariant references_from(from, links) == scanned[from].references[..at]
 
       destination: Destination = match reference.handling {
-        :from_base => address.resolve(base, reference.address)
-        :from_own_file => address.resolve(address.base_of(source.path, none), reference.address)
+        :from_base => hosting.resolve(base, reference.address)
+        :from_own_file => hosting.resolve(hosting.base_of(source.path, none), reference.address)
         :refused => :flawed(:unquoted)
       }
 
