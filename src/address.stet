@@ -22,6 +22,7 @@ pub table Flaw    | explanation: Str {
 
 pub type Destination =
   | inside(Place)
+  | miscapitalized(Place)  // inside, but only if the capitals of the site's own path are ignored
   | flawed(Flaw)
   | elsewhere  // another site, a mail address and so on
 

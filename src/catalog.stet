@@ -83,6 +83,10 @@ pub fn Catalog.locate(self, destination: Destination, has_bare_pages: Bool) -> T
 
   match destination {
     :inside(place) => @find(candidates(place, has_bare_pages))
+    :miscapitalized(place) => match @find(candidates(place, has_bare_pages)) {
+      :exact(file) => :other_capitals(file)
+      target => target
+    }
     :flawed(flaw) => :flawed(flaw)
     :elsewhere => :elsewhere
   }
@@ -117,6 +121,7 @@ pub spec fn is_target_of(
 ) -> Bool {
   match destination {
     :inside(place) => is_best_match(names_for(place, has_bare_pages), paths, target)
+    :miscapitalized(place) => is_loose_match(names_for(place, has_bare_pages), paths, target)
     :flawed(flaw) => target == :flawed(flaw)
     :elsewhere => target is :elsewhere
   }
@@ -133,6 +138,16 @@ spec fn is_best_match(names: [[u8]], paths: [Text], target: Target) -> Bool {
       and any name in names { letters(name) == letters(paths[file]) }
     :missing(path) => not has_loosely(paths, names) and names.size > 0 and path == names[0]
     :flawed(_) | :elsewhere => false
+  }
+}
+
+// If the site's own path has the wrong capitals, no link is fine, even to a file of that very name.
+spec fn is_loose_match(names: [[u8]], paths: [Text], target: Target) -> Bool {
+  match target {
+    :other_capitals(file) =>
+      is_best_match(names, paths, :exact(file)) or is_best_match(names, paths, target)
+    :missing(_) => is_best_match(names, paths, target)
+    :exact(_) | :flawed(_) | :elsewhere => false
   }
 }
 

@@ -32,6 +32,11 @@ pub fn Hosting.resolve(self, base: Destination, written: Str) -> Destination {
   if on_host is :elsewhere and live.is_host_of(full) { live.follow(full.path) } else { on_host }
 }
 
+// A file's path from the top of the host.
+pub fn Live.path_of(self, file: Str) -> Text {
+  "/" + Place { folders: @folders, name: file }.path()
+}
+
 fn Live.is_host_of(self, full: Full) -> Bool {
   has_usual_port = full.port.is_empty() or full.port.parse_digits(10) is some(80 | 443)
   full.is_web and has_usual_port and host_key(full.host) == @host
@@ -61,11 +66,21 @@ fn Live.is_neighbors(self, path: Str) -> Bool {
 fn Live.in_folder(self, place: Place) -> Destination {
   names = place.folders.filter(name => not name.is_empty()) + [place.name]
   depth = @folders.size
-  if names.size < depth or names[..depth] != @folders { return :flawed(:leaves_folder) }
+  if names.size < depth { return :flawed(:leaves_folder) }
 
   // The folder's own address needs no last slash.
-  if names.size == depth { return :inside(Place { folders: [], name: "" }) }
-  :inside(Place { folders: names[depth..names.size - 1], name: place.name })
+  below = if names.size == depth {
+    Place { folders: [], name: "" }
+  } else {
+    Place { folders: names[depth..names.size - 1], name: place.name }
+  }
+
+  if names[..depth] == @folders { return :inside(below) }
+  for at, folder in @folders {
+    if loosely(names[at]) != loosely(folder) { return :flawed(:leaves_folder) }
+  }
+
+  :miscapitalized(below)
 }
 
 // What's wrong with the options that say how the folder will be served.

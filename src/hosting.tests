@@ -259,3 +259,29 @@ test "the home page is still named from the top of the folder" {
   expect Site.of(sources, each("start.html", "/start.html"), at("https://ann.example/bakery")).home
     == :exact(1)
 }
+
+test "a path with the wrong capitals is reported, with its right spelling" {
+  start = each("/Bakery", "https://ann.example/Bakery", "../../BAKERY")
+  expect from_docs(start + each("/a.html", "/A.html")) == "capitals differ from /bakery/a.html"
+  expect from_docs(start) == "capitals differ from /bakery/index.html"
+  expect from_docs("{start}/a.html#x") == "capitals differ from /bakery/a.html, and no #x"
+  expect from_docs("{start}/gone.html") == "missing: gone.html"
+}
+
+test "the path is shown only if it's what is wrong" {
+  expect from_docs(each("../A.html", "/bakery/A.html", "//ann.example/bakery/A.html"))
+    == "capitals differ from a.html"
+}
+
+test "so is a path that differs in how its accents are encoded" {
+  expect from_docs("/sites/cafe%CC%81/a.html", at("https://ann.example/sites/café"))
+    == "capitals or accent encodings differ from /sites/café/a.html"
+}
+
+test "a path with the wrong capitals leads to its file only on a laptop" {
+  sources = samples.sources([("index.html", "<a href=/Bakery/a.html>"), ("a.html", "")])
+  built = Site.of(sources, hosting: at("https://ann.example/bakery"))
+  expect built.trails.clicks_to(1) is none and built.laptop_trails.clicks_to(1) == 1
+  expect wording.step(built, built.links[0], 60).ends_with("capitals differ from /bakery/a.html")
+  expect wording.step(built, built.links[0], 50).ends_with("capitals differ from …akery/a.html")
+}

@@ -10,7 +10,13 @@ import ./style_sheet
 import ./tokens { Syntax }
 import ./trails { Hop, Trails }
 
-pub data Link { from: Size, reference: Reference, target: Target, lacks_anchor: Bool }
+pub data Link {
+  from: Size,
+  reference: Reference,
+  target: Target,
+  lacks_anchor: Bool,
+  misspells_site_path: Bool,  // whether it has the wrong capitals in the path that --at gives
+}
 
 pub data File {
   path: Text,
@@ -196,7 +202,8 @@ fn find_links(sources: [Source], names: Catalog, hosting: Hosting) -> List<Link>
       lacks_anchor = target.file() is some(to)
         and has_known_anchors(sources[to])
         and not scanned[to].has_anchor(address.fragment(reference.address))
-      links.push(Link { from, reference, target, lacks_anchor })
+      misspells_site_path = destination is :miscapitalized(_)
+      links.push(Link { from, reference, target, lacks_anchor, misspells_site_path })
     }
   }
 

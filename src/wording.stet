@@ -17,7 +17,7 @@ pub fn outcome(site: Site, link: Link) -> Text {
   destination = match link.target {
     :exact(file) => copy site.files[file].path
     :other_capitals(file) => {
-      path = site.files[file].path
+      path = right_spelling(site, link, file)
       what = if path.is_ascii() { "capitals" } else { "capitals or accent encodings" }
       "{what} differ from {path}"
     }
@@ -29,6 +29,13 @@ pub fn outcome(site: Site, link: Link) -> Text {
   if not link.lacks_anchor { return destination }
   anchor = "no #{address.fragment(link.reference.address)}"
   if link.target is :exact(_) { "{anchor} in {destination}" } else { "{destination}, and {anchor}" }
+}
+
+// The path of a link's file, with the site's own path before it if the link got that wrong.
+fn right_spelling(site: Site, link: Link, file: Size) -> Text {
+  path = site.files[file].path
+  if link.misspells_site_path and site.hosting.live is some(live) { return live.path_of(path) }
+  path
 }
 
 pub fn whole_link(site: Site, link: Link) -> Text {
@@ -63,7 +70,7 @@ fn step_start(link: Link, caption_room: Int) -> Text {
 // Names a step's faults, and then as much of its file's path as fits.
 fn short_fault(site: Site, link: Link, columns: Int) -> Text {
   file = link.target.file() else panic("a trail's step leads to a file")
-  path = as_drawn(site.files[file].path)
+  path = as_drawn(right_spelling(site, link, file))
   if not link.lacks_anchor { return with_end_of("capitals differ from ", path, columns) }
 
   // A long anchor and a long path share the room, and the path gets more.
