@@ -18,6 +18,7 @@ pub table Flaw    | explanation: Str {
   no_host         | "doesn't begin with https:// and a host"
   unquoted        | "browsers ignore this url() unless it's in quotes"
   leaves_folder   | "leaves the site's folder"
+  other_base      | "its <base> is on another host"
 }
 
 pub type Destination =
@@ -81,12 +82,12 @@ pub fn resolve(base: Destination, address: Str) -> Destination {
   // No base moves the top of the site, unless it's on another computer.
   claim if is_plain(address)
       and address[0] == '/'
-      and base is not :flawed(:this_computer | :private_network) | :elsewhere {
+      and base is not :flawed(:this_computer | :private_network | :other_base) | :elsewhere {
     is_end_of_walk([], address.bytes[1..].parts('/'), result)
   }
 
-  // A base that no visitor can reach spoils an address, even one from the top.
-  claim if is_plain(address) and base is :flawed(:this_computer | :private_network) {
+  // A base that's known not to be on the site's host spoils an address, even one from the top.
+  claim if is_plain(address) and base is :flawed(:this_computer | :private_network | :other_base) {
     result == base
   }
 
@@ -96,7 +97,7 @@ pub fn resolve(base: Destination, address: Str) -> Destination {
   if written.starts_with(`\\`) { return :flawed(:this_computer) }
   if split_scheme(path) is some((scheme, rest)) { return with_scheme(scheme.lower_ascii(), rest) }
   if path.starts_with("//") { return with_scheme("https", path) }
-  if base is :flawed(:this_computer | :private_network) | :elsewhere { return base }
+  if base is :flawed(:this_computer | :private_network | :other_base) | :elsewhere { return base }
   if path.strip_prefix("/") is some(from_top) { return follow([], from_top) }
   :inside(place) = base else return base
   if path.is_empty() { return base }

@@ -19,6 +19,7 @@ pub data Live {
 // Where a file's addresses are resolved from. Its place is from the top of the host.
 pub fn Hosting.base_of(self, path: Str, base_href: Str?) -> Destination {
   live = @live else return address.base_of(path, base_href)
+  if base_href is some(written) and live.is_another_hosts(written) { return :flawed(:other_base) }
   address.base_of(path, base_href, live.folders)
 }
 
@@ -35,6 +36,12 @@ pub fn Hosting.resolve(self, base: Destination, written: Str) -> Destination {
 // A file's path from the top of the host.
 pub fn Live.path_of(self, file: Str) -> Text {
   "/" + Place { folders: @folders, name: file }.path()
+}
+
+// A private host doesn't count, since it has a flaw of its own.
+fn Live.is_another_hosts(self, written: Str) -> Bool {
+  full = address.split_full(written) else return false
+  address.resolve(address.base_of("", none), written) is :elsewhere and not @is_host_of(full)
 }
 
 fn Live.is_host_of(self, full: Full) -> Bool {

@@ -285,3 +285,38 @@ test "a path with the wrong capitals leads to its file only on a laptop" {
   expect wording.step(built, built.links[0], 60).ends_with("capitals differ from /bakery/a.html")
   expect wording.step(built, built.links[0], 50).ends_with("capitals differ from …akery/a.html")
 }
+
+fn after_base(base: Str, written: Str) -> Text {
+  from_docs(written, before: "<base href='{base}'>")
+}
+
+test "a base on the site's host counts as in a browser" {
+  host = each("", "https://ann.example", "//WWW.ann.example:80")
+  expect after_base("{host}/bakery/", "a.html") == "a.html"
+  expect after_base("{host}/", "bakery/a.html") == "a.html"
+  expect after_base("{host}/blog/", each("../bakery/a.html", "/bakery/a.html")) == "a.html"
+  expect after_base("{host}/bakery", "") == "index.html"
+  expect after_base("{host}/Bakery/", "a.html") == "capitals differ from /bakery/a.html"
+  expect after_base(host + each("/", "/bakery", "/blog/"), "a.html") == leaves
+  expect after_base("{host}/", "#top") == leaves
+}
+
+test "a base on another host spoils the addresses that have no host" {
+  base = each("https://staging.example/bakery/", "//ann.example:8443/bakery/", "ftp://ann.example/")
+  for written in ["a.html", "/bakery/a.html", "#top", ""] {
+    expect after_base(base, written) == "its <base> is on another host"
+  }
+
+  expect after_base(base, "https://ann.example/bakery/a.html") == "a.html"
+  expect after_base(base, "mailto:ann") == outside
+  expect from_docs("a.html", Hosting {}, before: "<base href=https://staging.example/>") == "a.html"
+}
+
+test "any other base does what it does without --at" {
+  expect after_base("http://localhost/", "a.html") == "only works on the author's computer"
+  expect after_base("http://shop.test/", "/bakery/a.html") == "only works on a private network"
+  expect after_base("mailto:ann", "../a.html") == "a.html"
+
+  page = `<base href="https://staging.example/"><svg><symbol id=icon /><use href="#icon"/></svg>`
+  expect outcomes([("docs/b.html", page)], at("https://ann.example/bakery")) == ["docs/b.html"]
+}
