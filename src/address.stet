@@ -19,6 +19,7 @@ pub table Flaw    | explanation: Str {
   unquoted        | "browsers ignore this url() unless it's in quotes"
   leaves_folder   | "leaves the site's folder"
   other_base      | "its <base> is on another host"
+  old_host        | "still points to an old host"
 }
 
 pub type Destination =

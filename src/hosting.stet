@@ -12,8 +12,9 @@ pub data Hosting {
 // The address where the folder will be.
 pub data Live {
   written: Text,
-  host: Text,           // as host_key gives it
-  folders: List<Text>,  // from the top of the host down to the site's folder
+  host: Text,                  // as host_key gives it
+  folders: List<Text>,         // from the top of the host down to the site's folder
+  old_hosts: List<Text> = [],  // the keys of those that will be shut down
 }
 
 // Where a file's addresses are resolved from. Its place is from the top of the host.
@@ -30,6 +31,7 @@ pub fn Hosting.resolve(self, base: Destination, written: Str) -> Destination {
   if on_host is :inside(place) { return live.in_folder(place) }
 
   full = address.split_full(written) else return on_host
+  if full.is_web and live.old_hosts.has(host_key(full.host)) { return :flawed(:old_host) }
   if on_host is :elsewhere and live.is_host_of(full) { live.follow(full.path) } else { on_host }
 }
 
@@ -100,11 +102,25 @@ pub table Mistake | message: LogLine {
   no_host         | "--at needs a host after its //, such as bakery.example"
   private_host    | "--at needs a public host, and not localhost or one on a private network"
   bad_path        | "--at can't have a path that has %2F or climbs above the top"
+  was_alone       | "--was needs --at"
+  was_not_a_host  | "--was takes just a host, such as old.example, with no scheme, port or path"
+  was_is_at       | "--was can't name the host of --at, even with or without www."
 }
 
-pub fn Hosting.read(at: Str?, has_bare_pages: Bool = false) -> Hosting {
-  written = at else return Hosting { has_bare_pages }
-  Hosting { live: Live.read(written), has_bare_pages }
+pub fn Hosting.read(at: Str?, was: [Text] = [], has_bare_pages: Bool = false) -> Hosting {
+  written = at else {
+    if not was.is_empty() { fail Mistake.was_alone }
+    return Hosting { has_bare_pages }
+  }
+
+  var live = Live.read(written)
+  for old_host in was {
+    key = host_key(only_host(old_host) else fail Mistake.was_not_a_host)
+    if key == live.host { fail Mistake.was_is_at }
+    live.old_hosts.push(key)
+  }
+
+  Hosting { live, has_bare_pages }
 }
 
 // A browser would put up with more, but a slip here would change the verdict on every link.

@@ -38,8 +38,8 @@ test "the home page may be a bare page" {
   expect Site.of(sources, "start", Hosting { has_bare_pages: true }).home == :exact(0)
 }
 
-fn at(written: Str) -> Hosting {
-  Hosting.read(written) catch _ { panic("it's valid") }
+fn at(written: Str, was: [Text] = []) -> Hosting {
+  Hosting.read(written, was) catch _ { panic("it's valid") }
 }
 
 test "--at is a web address, with or without a path or a last slash" {
@@ -59,8 +59,8 @@ test "--at is a web address, with or without a path or a last slash" {
   expect at(start + path + each("", "/")).live?.folders.join("|") == folders
 }
 
-fn refusal(written: Str) -> Mistake? {
-  _ = Hosting.read(written) catch mistake { return mistake }
+fn refusal(written: Str?, was: [Text] = []) -> Mistake? {
+  _ = Hosting.read(written, was) catch mistake { return mistake }
   none
 }
 
@@ -319,4 +319,50 @@ test "any other base does what it does without --at" {
 
   page = `<base href="https://staging.example/"><svg><symbol id=icon /><use href="#icon"/></svg>`
   expect outcomes([("docs/b.html", page)], at("https://ann.example/bakery")) == ["docs/b.html"]
+}
+
+const old_host = "still points to an old host"
+
+test "a link to an old host is reported, and leads to no file" {
+  page = """
+    <a href="https://staging.ann.example/a.html"><a href="https://ann.example/">
+    <img src="//WWW.old.example:8080/p.png">
+    """
+  files: List<(Str, Str)> = [("index.html", page), ("a.html", ""), ("p.png", "")]
+  hosting = at("https://bakery.example/", was: ["staging.ann.example", "old.example"])
+  expect outcomes(files, hosting) == [old_host, outside, old_host]
+  expect counts(files, hosting) == [(0, 0), (0, none), (0, none)]
+}
+
+test "any host can be an old one, but only in a web address" {
+  (was, host) = each(
+    ("WWW.Old.example.", "old.example"),
+    ("[2001:db8::1]", "[2001:DB8::1]"),
+    ("shop.test", "shop.test"),
+    ("localhost", "localhost"),
+  )
+  hosting = at("https://ann.example/bakery", was: [was])
+  for ending in ["", ":8000", "/../a%2Fb#c"] {
+    expect from_docs("http://{host}{ending}", hosting) == old_host
+  }
+
+  for written in ["ftp://{host}/", "mailto:ann@{host}", "https://shop.old.example/"] {
+    expect from_docs(written, hosting) == from_docs(written)
+  }
+
+  base = "<base href='https://{host}/'>"
+  expect from_docs("a.html", hosting, before: base) == from_docs("a.html", before: base)
+}
+
+test "--was takes just a host, and not that of --at" {
+  live = "https://bakery.example/shop"
+  expect refusal(none, ["old.example"]) == :was_alone
+  for was in [
+    "", "//a.org", "a.org/", "a.org:80", "ann@a.org", "a.org?", "a.org#", "a.org,b.org", "*.a.org",
+  ] {
+    expect refusal(live, ["old.example", was]) == :was_not_a_host
+  }
+
+  expect refusal(live, [each("bakery.example", "WWW.Bakery.example.")]) == :was_is_at
+  expect refusal(live, ["old.bakery.example", "old.bakery.example"]) is none
 }

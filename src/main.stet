@@ -17,11 +17,12 @@ data Options {
   folder: cli.File,
   home: Text = "/",  // the home page's address in FOLDER, if it isn't index.html
   at: Text?,         // the address where FOLDER will be, such as https://ann.example/bakery/
+  was: List<Text>,   // a host that the site was built on, and that will be shut down
   bare_pages: Bool,  // the host serves about.html at about
 }
 
 Options is cli.Cli {
-  folder as "FOLDER", home as "--home PAGE", at as "--at ADDRESS"
+  folder as "FOLDER", home as "--home PAGE", at as "--at ADDRESS", was as "--was HOST"
 }
 
 // How long the program has to finish after a signal such as SIGTERM.
@@ -46,7 +47,7 @@ fn run_on_screen(edit app: App, options: Options, hosting: Hosting) -> ui.Ending
 
 fn main() -> u8 {
   options = cli.read<Options>("handover") catch e { return cli.report(e) }
-  hosting = Hosting.read(options.at, options.bare_pages) catch mistake {
+  hosting = Hosting.read(options.at, options.was, options.bare_pages) catch mistake {
     return cli.report(cli.invalid("handover", mistake.message))
   }
 

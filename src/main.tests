@@ -165,6 +165,9 @@ test "a wrong address is a wrong command line, and the message says why" {
     ("--at https://bakery.example:8443/", "can't have a port"),
     ("--at http://localhost/", "needs a public host"),
     ("--at http://shop.test/", "needs a public host"),
+    ("--was old.example", "needs --at"),
+    ("--at https://bakery.example --was https://old.example/", "takes just a host"),
+    ("--at https://bakery.example --was www.bakery.example", "can't name the host of --at"),
   )
   Env.arguments = "site {options}".words().map(word => copy word)
   expect main() == 2 and Log.lines[0].contains(why)
@@ -189,4 +192,16 @@ test "the options apply before and after r" {
   expect main() == 0
   expect last_screen()[0] == "site 3 files, 2 links, at https://ann.example/bakery"
   expect last_screen().has("about.html 2 0 1")
+}
+
+test "each --was applies before and after r" {
+  run_as_written()
+  Fs.write_file("site/about.html", `<a href="//a.example"><a href="//b.example">`)
+  Env.arguments = [
+    "site", "--at", "https://ann.example", "--was", "a.example", "--was", "b.example",
+  ]
+  if each(false, true) { Stdin.after(1s, "r") }
+  Stdin.after(2s, "q")
+  expect main() == 0 and last_screen().has("about.html 1 2 - missing, unreachable")
+  expect last_screen().count(line => line.ends_with("→ still points to an old host")) == 2
 }
