@@ -366,3 +366,67 @@ test "--was takes just a host, and not that of --at" {
   expect refusal(live, [each("bakery.example", "WWW.Bakery.example.")]) == :was_is_at
   expect refusal(live, ["old.bakery.example", "old.bakery.example"]) is none
 }
+
+test "short paths lead where the url library says, from a file, from the top or in full" {
+  hosting = at("https://ann.example/x/bakery")
+  base = hosting.base_of("d/page.html", none)
+  steps = ["a", "bakery", "Bakery", "x", ".", "..", "%2e%2e"]
+  for first in steps {
+    for second in steps {
+      for third in steps {
+        for ending in ["", "/", "/c.png", "?q=/..#a/b"] {
+          path = "{first}/{second}/{third}{ending}"
+          whole =
+            url.resolve("https://ann.example/x/bakery/d/page.html", path) else panic("it's valid")
+          on_host = whole.cut('?').0.trim_prefix("https://ann.example")
+          expected: Destination = match on_host.split('/').list() {
+            ["", "x", "bakery", ..] => :inside(Place.of_file(on_host[9..].trim_prefix("/")))
+            ["", "x", "Bakery", ..] => :miscapitalized(Place.of_file(on_host[9..].trim_prefix("/")))
+            else => :flawed(:leaves_folder)
+          }
+
+          for written in [copy path, "/x/bakery/d/{path}", copy on_host] {
+            expect (written, hosting.resolve(base, written)) == (written, expected)
+          }
+
+          for written in [copy whole, "//ann.example/x/bakery/d/{path}"] {
+            expect (written, hosting.resolve(base, written))
+              == (written, if expected is :flawed(_) { :elsewhere } else { expected })
+          }
+        }
+      }
+    }
+  }
+}
+
+// Joins bits of addresses, so that what's generated often means something.
+fn pieced(choices: [u8]) -> Text {
+  pieces = [
+    "/", "/", "\\", "..", ".", "bakery", "Bakery", "a.html", "%2F", "%2e", "?", "#", " ", "@",
+    "ann.example", "https:",
+  ]
+  choices.map(choice => pieces[Int(choice) % pieces.size]).join("")
+}
+
+test "an address with no scheme or host is never outside the site" (
+  base: List<u8>,
+  path: List<u8>,
+) {
+  hosting = at("https://ann.example/bakery")
+  from =
+    hosting.base_of("d/page.html", each("", "//ann.example/", "//other.example/") + pieced(base))
+  written = each("./", "/./", "../../", "?", "#") + pieced(path)
+  expect hosting.resolve(from, written) is not :elsewhere
+}
+
+test "any path gets the same verdict in full as from the top, unless it's a neighbor's" (
+  path: List<u8>,
+) {
+  hosting = at(each("https://ann.example", "https://ann.example/bakery"))
+  base = hosting.base_of("d/page.html", none)
+  written = each("/./", "/bakery/") + pieced(path)
+  from_top = hosting.resolve(base, written)
+  in_full = hosting.resolve(base, "https://ann.example{written}")
+  expect in_full == from_top
+    or (in_full is :elsewhere and from_top is :flawed(_) and hosting.live?.folders.size == 1)
+}

@@ -2,6 +2,7 @@
 // that. So what the program should find is known without reading or resolving any of them.
 import unicode
 import ./folder { Kind, Source }
+import ./hosting { Hosting }
 
 pub table Name | path: Str              | kind: Kind {
   index        | "index.html"           | :page
@@ -27,6 +28,20 @@ pub type Spelling =
   | above_top
   | on_another_site
   | on_private_network
+  | bare          // with no .html
+  | out_and_back  // up to the top of the host, and down again
+  | with_capitalized_site_path
+  | beside_the_site
+  | in_full
+  | in_full_beside_the_site
+  | on_old_host
+
+// What --at says. `top` is the site's path on the host.
+pub table Serving | top: Str {
+  unsaid          | ""
+  at_top          | ""
+  in_subfolder    | "my%20sites/bakery/"
+}
 
 pub type Tag = link | frame | lazy_frame | picture | lazy_picture | link_element | style
 pub type Anchor = no_anchor | own | lost
@@ -34,7 +49,13 @@ pub type Anchor = no_anchor | own | lost
 pub data Written { from: Name, to: Name, spelling: Spelling, tag: Tag, anchor: Anchor }
 
 // A page's <base> is the folder of the file `beside`.
-pub data Base { page: Name, beside: Name, is_on_host: Bool }
+pub data Base { page: Name, beside: Name, host: BaseHost }
+
+pub table BaseHost | spelling: Spelling {
+  no_host          | :shortest
+  own              | :in_full
+  another          | :on_another_site
+}
 
 pub data Plan {
   links: List<Written>,
@@ -42,6 +63,15 @@ pub data Plan {
   unread: Name?,
   bases: List<Base>,
   home: (Name, Spelling)?,
+  serving: Serving,
+  has_bare_pages: Bool,
+}
+
+pub fn Plan.hosting(self) -> Hosting {
+  if @serving is :unsaid { return Hosting { has_bare_pages: @has_bare_pages } }
+  Hosting.read("https://ann.example/{@serving.top}", ["old.example"], @has_bare_pages) catch _ {
+    panic("it's valid")
+  }
 }
 
 pub fn Plan.files(self) -> List<Name> { Name.all.filter(name => not @absent.has(name)) }
@@ -57,7 +87,7 @@ pub fn Plan.sources(self) -> List<Source> {
 
 pub fn Plan.home_address(self) -> Text {
   (name, spelling) = @home else return "/"
-  spell(name, spelling, [])
+  spell(name, spelling, [], top: "")
 }
 
 fn Plan.text_of(self, name: Name) -> Text {
@@ -67,15 +97,14 @@ fn Plan.text_of(self, name: Name) -> Text {
   if name.kind is :page {
     text.add("<p id={name.name}>\n")
     if @bases.first_where(base => base.page == name) is some(base) {
-      spelling: Spelling = if base.is_on_host { :on_another_site } else { :shortest }
-      text.add("<base href=\"{spell(base.beside, spelling, start)}\">\n")
+      text.add("<base href=\"{spell(base.beside, base.host.spelling, start, @serving.top)}\">\n")
       start = base.beside.folders()
     }
   }
 
   // A picture gets its addresses too, which nothing should read.
   for link in @links.filter(link => link.from == name) {
-    address = spell(link.to, link.spelling, start) + link.fragment()
+    address = spell(link.to, link.spelling, start, @serving.top) + link.fragment()
     text.add(match link.tag {
       :style if name.kind is :style_sheet => "@import \"{address}\";\n"
       _ if name.kind is :style_sheet => "p \{ background: url('{address}') }\n"
@@ -105,26 +134,34 @@ fn Name.steps(self) -> List<Text> { @path.split('/').map(step => copy step) }
 fn Name.folders(self) -> List<Text> { copy @steps()[..@path.count("/")] }
 
 // Writes the address of `name` for a file in the folder `start`.
-fn spell(name: Name, spelling: Spelling, start: [Text]) -> Text {
+fn spell(name: Name, spelling: Spelling, start: [Text], top: Str) -> Text {
   steps = name.steps()
   var common = 0
   while common < start.size and start[common] == steps[common] { common += 1 }
 
   up = "../".repeat(start.size)
+  up_to_host = up + "../".repeat(top.count("/"))
   whole = barely_escaped(name.path)
   nearest = "../".repeat(start.size - common) + barely_escaped(steps[common..].join("/"))
   (folder, _) = nearest.cut_text("index.")
   match spelling {
     :shortest => nearest
     :by_the_top => "./{up}{whole}"
-    :from_top => "/{whole}?from=/a/../"
+    :from_top => "/{top}{whole}?from=/a/../"
     :escaped => up + steps.map(step => step.percent_encode()).join("/")
     :as_folder => "./{folder}"
     :as_folder_with_no_slash => "./{folder}".trim_suffix("/")
     :capitalized => up + unicode.upper(whole)
-    :above_top => "../{up}{whole}"
+    :above_top => "../{up_to_host}{top}{whole}"
     :on_another_site => "https://client.example/{whole}"
     :on_private_network => "http://shop.test/{whole}"
+    :bare => copy nearest.trim_suffix(".html")
+    :out_and_back => "./{up_to_host}{top}{whole}"
+    :with_capitalized_site_path => "/{top.upper_ascii()}{whole}"
+    :beside_the_site => "/blog/{whole}"
+    :in_full => "HTTP://www.Ann.example.:443/{top}{whole}"
+    :in_full_beside_the_site => "//ann.example/blog/{whole}"
+    :on_old_host => "https://old.example/{top}{whole}"
   }
 }
 
@@ -134,15 +171,31 @@ fn barely_escaped(path: Str) -> Text { path.replace("%", "%25").replace("#", "%2
 
 pub type Outcome = works | needs_other_capitals | missing | unchecked
 
-pub fn Plan.outcome(self, to: Name, spelling: Spelling) -> Outcome {
-  if spelling is :on_another_site { return :unchecked }
-  if spelling is :above_top | :on_private_network or @absent.has(to) { return :missing }
-  if spelling is :capitalized { :needs_other_capitals } else { :works }
+pub fn Plan.outcome(self, link: Written) -> Outcome {
+  has_host = link.spelling is :on_another_site | :on_private_network | :in_full
+    | :in_full_beside_the_site | :on_old_host
+  is_spoiled = @serving is not :unsaid
+    and link.from.kind is :page
+    and @bases.first_where(base => base.page == link.from)?.host == :another
+  if is_spoiled and not has_host { :missing } else { @outcome_of(link.to, link.spelling, @serving) }
 }
 
-fn Plan.arrives(self, to: Name, spelling: Spelling, on_laptop: Bool) -> Bool {
-  outcome = @outcome(to, spelling)
-  outcome is :works or (on_laptop and outcome is :needs_other_capitals)
+fn Plan.outcome_of(self, to: Name, spelling: Spelling, serving: Serving) -> Outcome {
+  match spelling {
+    :on_another_site => :unchecked
+    :in_full | :on_old_host if serving is :unsaid => :unchecked
+    :in_full_beside_the_site => if serving is :at_top { :missing } else { :unchecked }
+    :above_top | :on_private_network | :beside_the_site | :on_old_host => :missing
+    _ if @absent.has(to) => :missing
+    :bare if to.path.ends_with(".html") and not @has_bare_pages => :missing
+    :capitalized => :needs_other_capitals
+    :with_capitalized_site_path if serving is :in_subfolder => :needs_other_capitals
+    else => :works
+  }
+}
+
+fn Outcome.arrives(self, on_laptop: Bool) -> Bool {
+  self is :works or (on_laptop and self is :needs_other_capitals)
 }
 
 pub fn Plan.links_out(self, name: Name) -> List<Written> {
@@ -153,29 +206,28 @@ pub fn Plan.links_out(self, name: Name) -> List<Written> {
 pub fn Plan.links_in(self, name: Name) -> List<Written> {
   @files()
     .flat_map(from => @links_out(from))
-    .filter(link => link.to == name and link.from != name and @arrives(name, link.spelling, true))
+    .filter(link => link.to == name and link.from != name and @outcome(link).arrives(true))
 }
 
 pub fn Plan.lacks_anchor(self, link: Written) -> Bool {
   link.anchor is :lost
     and link.to.kind is :page
     and @unread != link.to
-    and @arrives(link.to, link.spelling, on_laptop: true)
+    and @outcome(link).arrives(on_laptop: true)
 }
 
 // The fewest clicks to each Name, by trying every link as many times as there are files.
 pub fn Plan.clicks(self, on_laptop: Bool) -> List<Int?> {
   var clicks = List<Int?>.filled(Name.all.size, none)
   (home, spelling) = @home else (Name.index, Spelling.from_top)
-  if @arrives(home, spelling, on_laptop) { clicks[Int(home)] = 0 }
+  if @outcome_of(home, spelling, :unsaid).arrives(on_laptop) { clicks[Int(home)] = 0 }
 
   links = @files().flat_map(from => @links_out(from))
   for _ in Name.all {
     for link in links {
       before = clicks[Int(link.from)] else continue
       opens_pages = link.from.kind is :page and link.tag is :link | :frame | :lazy_frame
-      if @arrives(link.to, link.spelling, on_laptop)
-          and (opens_pages or link.to.kind is not :page) {
+      if @outcome(link).arrives(on_laptop) and (opens_pages or link.to.kind is not :page) {
         after = if opens_pages and link.tag is :link { before + 1 } else { before }
         clicks[Int(link.to)] = min(after, clicks[Int(link.to)] else after)
       }
@@ -190,9 +242,9 @@ pub fn Plan.filters(self, name: Name) -> List<Bool> {
   own = @links_out(name)
   [
     true,
-    own.any(link => @outcome(link.to, link.spelling) is :missing),
+    own.any(link => @outcome(link) is :missing),
     own.any(link => @lacks_anchor(link)),
-    own.any(link => @outcome(link.to, link.spelling) is :needs_other_capitals),
+    own.any(link => @outcome(link) is :needs_other_capitals),
     @clicks(on_laptop: false)[Int(name)] is none,
     @unread == name,
   ]

@@ -10,7 +10,7 @@ fn outcome_of(link: Link) -> Outcome {
 }
 
 fn expect_site_of(plan: Plan) {
-  built = Site.of(plan.sources(), plan.home_address())
+  built = Site.of(plan.sources(), plan.home_address(), plan.hosting())
   files = plan.files()
   clicks = plan.clicks(on_laptop: false)
   laptop_clicks = plan.clicks(on_laptop: true)
@@ -18,7 +18,7 @@ fn expect_site_of(plan: Plan) {
     found = built.files[file].links_out.map(at => copy built.links[at])
     expect found.size == plan.links_out(name).size
     for at, written in plan.links_out(name) {
-      expect outcome_of(found[at]) == plan.outcome(written.to, written.spelling)
+      expect outcome_of(found[at]) == plan.outcome(written)
       expect found[at].lacks_anchor == plan.lacks_anchor(written)
       if found[at].target.file() is some(to) { expect files[to] == written.to }
     }
@@ -35,13 +35,26 @@ test "a generated site has the links, trails and problems that were planned" (pl
   expect_site_of(plan)
 }
 
-test "each spelling leads from each file to each other, with or without a base" {
+test "each spelling leads from each file to each other, with or without a base or --at" {
   spelling = each(plans.Spelling.all)
   beside = each(none, some(plans.Name.index), some(plans.Name.cafe), some(plans.Name.old_about))
-  var plan = Plan { links: [], absent: [], unread: none, bases: [], home: (:menu, spelling) }
+  var plan = Plan {
+    links: [],
+    absent: [],
+    unread: none,
+    bases: [],
+    home: (:menu, spelling),
+    serving: each(plans.Serving.all),
+    has_bare_pages: each(false, true),
+  }
+
   for from in plans.Name.all {
     if beside is some(name) {
-      plan.bases.push(plans.Base { page: from, beside: name, is_on_host: Int(from) % 2 == 1 })
+      plan.bases.push(plans.Base {
+        page: from,
+        beside: name,
+        host: plans.BaseHost.all[Int(from) % 3],
+      })
     }
 
     for to in plans.Name.all {

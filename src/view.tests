@@ -473,7 +473,7 @@ test "no keys or clicks break the view, at any size" (choices: List<u8>, columns
 // A screen that's large enough to cut nothing short.
 type Screen { app: App, session: ui.Session = ui.Session.new((130, 30)) }
 
-fn site_of(plan: Plan) -> Site { Site.of(plan.sources(), plan.home_address()) }
+fn site_of(plan: Plan) -> Site { Site.of(plan.sources(), plan.home_address(), plan.hosting()) }
 
 // `plan` is what's in the folder now.
 fn Screen.press(edit self, keys: Str, plan: Plan) -> List<Text> {
