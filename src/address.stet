@@ -92,6 +92,8 @@ pub fn resolve(base: Destination, address: Str) -> Destination {
     result == base
   }
 
+  claim if result is :elsewhere and base is not :elsewhere { has_scheme_or_host(address) }
+
   written = without_spacing(address)
   path = without_query(written)
 
@@ -277,12 +279,18 @@ fn walk(start: [Text], steps: [Text]) -> Destination {
   :inside(Place { folders, name })
 }
 
+// Only claims use this. It isn't a spec function, so that they can assume that it returns.
+pub fn has_scheme_or_host(address: Str) -> Bool {
+  path = without_query(without_spacing(address))
+  split_scheme(path) is not none or path.starts_with("//")
+}
+
 // An address such as ../img/Logo-2.png or /menu/, with no host, escape, query or #part.
 pub spec fn is_plain(address: [u8]) -> Bool {
   address.size > 0 and has_plain_bytes(address) and not address.starts_with("//")
 }
 
-pub spec fn has_plain_bytes(text: [u8]) -> Bool {
+spec fn has_plain_bytes(text: [u8]) -> Bool {
   every byte in text {
     byte is 'a'..='z' | 'A'..='Z' | '0'..='9' | '-' | '_' | '.' | '/'
   }

@@ -65,6 +65,13 @@ pub fn loosely(path: Str) -> Text {
   unicode.fold_simple(decomposed)
 }
 
+pub fn are_alike(name: Str, other: Str) -> Bool {
+  claim result == (letters(name) == letters(other))
+
+  proof utf8_back(loosely(name), loosely(other))
+  loosely(name) == loosely(other)
+}
+
 // The files that a server tries for a place, in order.
 fn candidates(place: Place, has_bare_pages: Bool) -> List<Text> {
   claim result == names_for(place, has_bare_pages)

@@ -2,7 +2,7 @@
 import addr
 import url
 import ./address { Destination, Full, Place }
-import ./catalog { loosely }
+import ./catalog { are_alike, letters, loosely }
 
 pub data Hosting {
   live: Live? = none,
@@ -19,6 +19,13 @@ pub data Live {
 
 // Where a file's addresses are resolved from. Its place is from the top of the host.
 pub fn Hosting.base_of(self, path: Str, base_href: Str?) -> Destination {
+  claim if @live is none { result == address.base_of(path, base_href) }
+  claim if base_href is none {
+    result is :inside(place) and place.folders + [place.name] == @top() + path.parts('/')
+  }
+
+  claim result is not :elsewhere
+
   live = @live else return address.base_of(path, base_href)
   if base_href is some(written) and live.is_another_hosts(written) { return :flawed(:other_base) }
   address.base_of(path, base_href, live.folders)
@@ -26,6 +33,31 @@ pub fn Hosting.base_of(self, path: Str, base_href: Str?) -> Destination {
 
 // Resolves an address from what `base_of` gave. The result's place is from the top of the folder.
 pub fn Hosting.resolve(self, base: Destination, written: Str) -> Destination {
+  claim if address.resolve(base, written) is :inside(place) { @serves(place, result) }
+  claim if @live is none { result == address.resolve(base, written) }
+
+  // A full address on the site's host leads where its path would, unless that's to a neighbor.
+  claim if @live is some(live)
+      and address.resolve(base, written) is :elsewhere
+      and address.split_full(written) is some(full)
+      and live.is_host_of(full)
+      and not live.old_hosts.has(live.host)
+      and address.follow([], full.path) is :inside(place) {
+    @serves(place, if result is :elsewhere { :flawed(:leaves_folder) } else { result })
+  }
+
+  // Only an address that names a scheme or a host can go unchecked.
+  claim if result is :elsewhere and base is not :elsewhere { address.has_scheme_or_host(written) }
+
+  // No option clears a flaw, such as being on a private network, and an old host is always one.
+  claim if address.resolve(base, written) is :flawed(_) { result is :flawed(_) }
+  claim if @live is some(live)
+      and address.split_full(written) is some(full)
+      and full.is_web
+      and live.old_hosts.has(host_key(full.host)) {
+    result is :flawed(:old_host)
+  }
+
   on_host = address.resolve(base, written)
   live = @live else return on_host
   if on_host is :inside(place) { return live.in_folder(place) }
@@ -73,6 +105,8 @@ fn Live.is_neighbors(self, path: Str) -> Bool {
 
 // Takes a place from the top of the host, and gives it from the top of the site's folder.
 fn Live.in_folder(self, place: Place) -> Destination {
+  claim is_seen_from(@folders, place, result)
+
   names = place.folders.filter(name => not name.is_empty()) + [place.name]
   depth = @folders.size
   if names.size < depth { return :flawed(:leaves_folder) }
@@ -86,10 +120,52 @@ fn Live.in_folder(self, place: Place) -> Destination {
 
   if names[..depth] == @folders { return :inside(below) }
   for at, folder in @folders {
-    if loosely(names[at]) != loosely(folder) { return :flawed(:leaves_folder) }
+    invariant every done in 0..at { letters(names[done]) == letters(@folders[done]) }
+
+    if not are_alike(names[at], folder) { return :flawed(:leaves_folder) }
   }
 
   :miscapitalized(below)
+}
+
+// No <base> gets an address passed as outside the site, unless that has a scheme or a host.
+pub proof fn no_base_hides_an_address(hosting: Hosting, path: Str, base_href: Str?, written: Str) {
+  claim if hosting.resolve(hosting.base_of(path, base_href), written) is :elsewhere {
+    address.has_scheme_or_host(written) and not address.is_plain(written)
+  }
+}
+
+// The folders that the host puts before each file's path.
+pub spec fn Hosting.top(self) -> [Text] {
+  if @live is some(live) { live.folders } else { [] }
+}
+
+// Whether `destination` is what the site has at a place on the host.
+pub spec fn Hosting.serves(self, place: Place, destination: Destination) -> Bool {
+  if @live is none {
+    destination == :inside(place)
+  } else {
+    is_seen_from(@top(), place, destination)
+  }
+}
+
+// A place is in the site exactly when its whole names begin with `top`. One that does so only with
+// capitals ignored is neither passed as inside nor said to leave.
+spec fn is_seen_from(top: [Text], place: Place, destination: Destination) -> Bool {
+  names = place.folders.filter(name => name.size > 0) + [place.name]
+  is_alike = names.size >= top.size
+    and every at, name in top { letters(names[at]) == letters(name) }
+  match destination {
+    :inside(below) | :miscapitalized(below) => is_alike
+      and (destination is :inside(_)) == (names[..top.size] == top)
+      and if names.size == top.size {
+        below.folders.size == 0 and below.name.size == 0
+      } else {
+        below.folders + [below.name] == names[top.size..]
+      }
+    :flawed(flaw) => flaw is :leaves_folder and not is_alike
+    :elsewhere => false
+  }
 }
 
 // What's wrong with the options that say how the folder will be served.

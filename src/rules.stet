@@ -45,6 +45,41 @@ pub proof fn a_bad_address_is_listed(
   }
 }
 
+// An address with the wrong capitals in the site's own path is always listed, and so is one with a
+// flaw, such as leaving the site's folder or pointing to an old host.
+pub proof fn a_misplaced_address_is_listed(
+  app: App,
+  sources: [Source],
+  home: Str,
+  hosting: Hosting,
+  file: Size,
+  found: Reference,
+) {
+  require identical(app.site.value, Site.of(sources, home, hosting))
+  require file < sources.size and scan(sources[file]).references.has(found)
+  claim match destination_of(sources[file], found, hosting) {
+    :miscapitalized(place) => {
+      is_alike = has_loosely(paths_of(sources), names_for(place, hosting.has_bare_pages))
+      if app.filter == (if is_alike { :capitals } else { :missing_targets }) {
+        app.listed().has(file)
+      }
+    }
+    :flawed(_) => if app.filter is :missing_targets { app.listed().has(file) }
+    :inside(_) | :elsewhere => true
+  }
+
+  links = app.site.links
+  becomes_a_link(links, file, found)
+  if links.first_where(each => each.from == file and each.reference == found) is some(link) {
+    prove site.is_followed(link, sources, hosting)
+    if link.target is :other_capitals(_) {
+      prove Filter.capitals.members(app.site).has(file)
+    } else if link.target is :missing(_) | :flawed(_) {
+      prove Filter.missing_targets.members(app.site).has(file)
+    }
+  }
+}
+
 // Unread lists just the files that couldn't be read.
 pub proof fn an_unread_file_is_listed(
   app: App,
@@ -59,7 +94,8 @@ pub proof fn an_unread_file_is_listed(
 }
 
 // In a file with no <base>, a plain relative address is called fine only if following it from that
-// file's own folder gives the very name of the file that it's said to lead to.
+// file's own folder, as the host serves it, gives a name of the very file that it's said to lead
+// to.
 pub proof fn a_fine_link_starts_at_its_file(
   sources: [Source],
   home: Str,
@@ -71,10 +107,13 @@ pub proof fn a_fine_link_starts_at_its_file(
   require link.from < sources.size and scan(sources[link.from]).base is none
   require address.is_plain(link.reference.address) and link.reference.address[0] != '/'
   claim {
-    own = sources[link.from].path.parts('/')
-    start = address.base_of(sources[link.from].path, none)
-    destination = address.resolve(start, link.reference.address)
-    address.is_end_of_walk(own[..own.size - 1], link.reference.address.parts('/'), destination)
+    own = hosting.top() + sources[link.from].path.parts('/')
+    start = hosting.base_of(sources[link.from].path, none)
+    reached = address.resolve(start, link.reference.address)
+    destination = hosting.resolve(start, link.reference.address)
+    address.is_end_of_walk(own[..own.size - 1], link.reference.address.parts('/'), reached)
+      and reached is :inside(on_host)
+      and hosting.serves(on_host, destination)
       and destination is :inside(place)
       and to < sources.size
       and names_for(place, hosting.has_bare_pages).has(sources[to].path)
