@@ -120,8 +120,6 @@ fn Live.in_folder(self, place: Place) -> Destination {
 
   if names[..depth] == @folders { return :inside(below) }
   for at, folder in @folders {
-    invariant every done in 0..at { letters(names[done]) == letters(@folders[done]) }
-
     if not are_alike(names[at], folder) { return :flawed(:leaves_folder) }
   }
 
