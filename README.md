@@ -32,6 +32,19 @@ Missing, Anchors and Capitals list the files that *contain* a bad link, since th
 edit. Unread lists what couldn't be checked. That includes the pages that a server builds, whose names
 end in .php, .phtml, .shtml, .asp, .aspx, .jsp or .cfm, in any capitals.
 
+## Say how it will be served
+    tmp/handover site --at https://bakery.example
+    tmp/handover site --at https://ann.example/bakery/ --was staging.ann.example --was old.example
+    tmp/handover site --bare-pages
+
+- `--at ADDRESS` is where the folder will be. A full address on that host and under that path is checked
+  like any other link, with or without `www.`. In a subfolder, `/bakery/a.html` is the folder's a.html,
+  and `/a.html` is under Missing, since it leaves the site's folder. So are the links that have no host
+  in a page whose `<base>` is on another host. `--home` is still named from the top of the folder.
+- `--was HOST` names a host that you built the site on, and that will be shut down. Links to it are
+  under Missing. It needs `--at`, and may be given several times.
+- `--bare-pages` says that the host serves about.html at `about`.
+
 ## Limits
 **Look before you delete an unreachable file.** It may be one such as robots.txt, or be named in a
 place that isn't checked.
@@ -42,28 +55,40 @@ place that isn't checked.
   other than a redirect, og:image and twitter:image. The #part of `icons.svg#cart` isn't checked.
 - A page is known by the end of its name. One with another ending, such as .cgi or .php5, or with
   none, is taken for a plain file, and isn't listed under Unread.
-- Links to other sites aren't tried, and a full address on the site's own host counts as one of them.
+- Links to other sites aren't tried. Without `--at`, a full address on the site's own host counts as
+  one of them.
+- A host isn't matched with its xn-- spelling, so give `--at` and `--was` the one that your links use.
+- An http: link on an https: site isn't reported.
 - A private host is known by its spelling, as NOTES.md gives it. Others pass as other sites, such as
   shop.lan, a private IPv6 address, or 10.1 for 10.0.0.1.
-- A `<base>` on a public host is taken for the host that will serve the folder. So one that's left on a
-  staging host isn't reported, and with `https://ann.example/bakery/` relative links are looked for in
-  a folder called bakery.
+- Without `--at`, a `<base>` on a public host is taken for the host that will serve the folder. So one
+  that's left on a staging host isn't reported, and with `https://ann.example/bakery/` relative links
+  are looked for in a folder called bakery.
 - A link to a symbolic link is called fine, even if that leads nowhere. Unread warns of it.
 - Capitals are matched letter for letter, so STRASSE for straße is under Missing, and not Capitals.
 
 NOTES.md has the finer rules.
 
 ## What's proved
-The proofs start from the files as they were read and the addresses and anchors that were found in
-them. They end at the lists, counts and trails that the screen is given, at the start and after r.
+The proofs start from the files and options as they were read, and the addresses and anchors that were
+found. They end at the lists, counts and trails that the screen is given, at the start and after r.
 They cover the runs that get that far: nothing proves that a damaged file can't stop the program.
 
 - Each address that was found becomes exactly one link, and there are no others. It's resolved from
   its own file or from that file's `<base>`, unless it's a `url()` that was found to need quotes.
 - In a file with no `<base>`, a plain address is followed step by step from the file's own folder, or
-  from the top if it starts with `/`. Plain means only ASCII letters, digits and `- _ . /`, with no host.
+  from the top of the host if it starts with `/`. Plain means only ASCII letters, digits and `- _ . /`,
+  with no host.
+- With `--at`, a place on the host is in the folder exactly when it begins with the whole names of the
+  site's path. If it does so only with capitals ignored, the link is listed under Capitals, or under
+  Missing if no file matches. Any other place is listed under Missing, unless a full address gave it.
+  A full address that's found to be on the site's host leads to the place that its path does, and one
+  that's found to be on an old host is listed under Missing.
+- A plain address is never passed as outside the site, whatever its `<base>` is. Nor is any other that's
+  found to have no scheme or host.
 - Once an address is resolved to a place in the folder, it's called fine exactly when a file has that
-  very name or is that folder's index page. If not, the file that contains it is listed under
+  very name or is that folder's index page, or with `--bare-pages` has that name with .html added. The
+  first that's there wins, in the order of NOTES.md. If none is, the link's own file is listed under
   Capitals when a name matches with capitals ignored, and otherwise under Missing. Capitals and
   accents are compared by the Unicode Standard's definitions, on the tables that come with Stet.
   A symbolic link counts as a file, even if it leads nowhere.
@@ -89,15 +114,18 @@ They cover the runs that get that far: nothing proves that a damaged file can't 
   matches an anchor.
 - Where any other address leads, such as one with an escape, a space, an accent, a query, a `#part` or
   a host, and where a `<base>` or the home page's address does. That includes which hosts are private.
-  Short paths are compared with a URL library.
+  Short paths are compared with a URL library, written from a file, from the top and in full.
+- Reading `--at` and `--was`, and using them again after r. Finding an address's scheme, host and port,
+  and whether those match the site's or an old host. Which `<base>` is on another host.
 - The order of an opened file's links, and which of two trails with as many clicks is shown.
 - The keys, keeping your place in the list after r, and all that's drawn. That includes how a step of a
   trail is shortened. Control characters in names, addresses, a link's words and the command line are
   tested never to reach the terminal.
 
 Generated sites have style sheets, pictures, lazy loading, folder addresses, bases, private hosts,
-escaped names, unread files and other home pages. They're checked from their text to the screen, before
-and after r, against a plain model. A script opens a site of 5,000 pages in the built program.
+escaped names, unread files, other home pages, subfolders, full addresses, old hosts and bare pages.
+They're checked from their text to the screen, before and after r, against a plain model. A script
+opens a site of 5,000 pages in the built program.
 
 ## What's checked as it runs
 The program can't change your site: the runtime lets it read the folder that you name, and nothing else.
