@@ -1,5 +1,10 @@
 # Notes
 
+## Open question
+Should s save when the program was started inside the site, as with `handover .`? The report belongs in
+the folder that I started from, but there it would change the site (rule 7), and be handed over and
+published with it. For now rule 7 wins, and the screen says "Not saved:" and why.
+
 ## Rules that must always hold
 1. An address is resolved from the file that contains it, so a style sheet's pictures are looked for
    from the style sheet, and not from the page that uses it.
@@ -10,7 +15,7 @@
    that link only to each other are unreachable.
 5. The trail that I'm shown really leads from the home page to the file, and none has fewer clicks.
 6. A filter never hides a file that has its problem, and I'm told of any page that couldn't be read.
-7. Looking at my site never changes it.
+7. Looking at my site never changes it. Nor does saving a report of it.
 8. A page whose links weren't checked is never said to have no problems. The pages that a server builds
    are just those whose names end in .php, .phtml, .shtml, .asp, .aspx, .jsp or .cfm.
 9. A lazily loaded address, in `data-src` or `data-srcset`, gets the same verdict as it would in `src`
@@ -20,6 +25,8 @@
 11. A link to a place in my site gets the same verdict, whether it's written from its file, from the
     top of the host, or in full.
 12. With `--at`, a link that has no scheme or host is never passed as outside the site.
+13. The report has every problem of the site as it was last read, and no others.
+14. An earlier report is either replaced whole or left as it was.
 
 ## Other rules
 - The folder is the top of the host, so `/a.html` is looked for there, unless `--at` gives a path.
@@ -92,3 +99,14 @@
 - `--was` needs `--at`, and takes just a host, which can't match that of `--at`. An http:, https: or `//`
   address on it, with any port or path, "still points to an old host", even if that host is private. A
   `<base>` on it is treated as it would be without `--was`.
+
+## Other rules for the report
+- It isn't saved in the site's folder or below it, however that folder was named. Nor is it saved if
+  handover-report.txt is a symbolic link, which could lead into the site or to any other file.
+- If r couldn't read the folder again, the report has the old results that are still on the screen.
+- A control character never breaks a line. In a file's path it's a ?, as in the list. Elsewhere it's as
+  in the panel: a tab is spaces up to the next multiple of eight columns after the indent, a mark that
+  sets the direction of text is left out, and any other is a ?.
+- "Saved" or "Not saved:" stays until I open a file, change the filter, or press r or s.
+- If the disk fails just as the new report takes the old one's place, the screen may say "Not saved:"
+  although the new one is there.
