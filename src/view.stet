@@ -4,8 +4,9 @@ import extra/term_ui as ui
 import extra/tui { Run }
 import ./app { App }
 import ./file_view
-import ./filter { Filter, is_broken }
+import ./filter { Filter }
 import ./look { broken, muted, path_label, strong, warning }
+import ./problem
 import ./site { Site }
 import ./wording
 
@@ -123,13 +124,7 @@ const preview_rows = 3
 
 // The first few of a file's problems. Its height is fixed, so that the list doesn't jump.
 fn preview(site: Site, file: Size) {
-  var notes = List<Text>()
-  if wording.unread(site, file) is some(text) { notes.push(text) }
-  if site.trails.clicks_to(file) is none { notes.push(wording.unreachable(site, file)) }
-  for link in site.files[file].links_out {
-    if is_broken(site.links[link]) { notes.push(wording.whole_link(site, site.links[link])) }
-  }
-
+  var notes = problem.all_in(site, file).map(each => wording.explanation(site, file, each))
   if notes.size > preview_rows {
     notes[preview_rows - 1] = "and {notes.size - preview_rows + 1} more"
   }

@@ -1,5 +1,6 @@
 // A Session runs the view with no terminal.
 import system { FakeDisk }
+import ./filter { is_broken }
 import ./folder { Source }
 import ./plans { Name, Plan }
 import ./samples

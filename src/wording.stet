@@ -3,6 +3,7 @@ import unicode { display_width }
 import ./address
 import ./filter { is_broken }
 import ./look { as_drawn, with_end_of }
+import ./problem { Problem }
 import ./site { Link, Site }
 
 // A long caption would push the rest of a step off the screen.
@@ -10,6 +11,14 @@ const caption_columns = 24
 
 pub fn file_title(site: Site, file: Size) -> Text {
   "{site.files[file].path} ({site.files[file].kind.label})"
+}
+
+pub fn explanation(site: Site, file: Size, problem: Problem) -> Text {
+  match problem {
+    :unread => unread(site, file) else panic("an unread file has a reason")
+    :unreachable => copy unreachable(site, file)
+    :broken_link(link) => whole_link(site, site.links[link])
+  }
 }
 
 // Where a link leads, or what's wrong with it.
