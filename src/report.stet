@@ -1,0 +1,38 @@
+// The report of a whole site's problems.
+import ./filter { Filter }
+import ./problem { Problem }
+import ./site { Site }
+import ./wording
+
+// What the report says of one file.
+data Entry { file: Size, problems: List<Problem> }
+
+fn entries(site: Site) -> List<Entry> {
+  var found = List<Entry>()
+  for file in 0..site.files.size {
+    problems = problem.all_in(site, file)
+    if not problems.is_empty() { found.push(Entry { file, problems }) }
+  }
+
+  found
+}
+
+fn counts(site: Site) -> Text {
+  Filter.all
+    .filter(filter => filter is not :everything)
+    .map(filter => "{filter.title} {filter.files(site).size}")
+    .join(", ")
+}
+
+pub fn text(site: Site) -> Text {
+  var report = "{counts(site)}\n"
+  if wording.home_warning(site) is some(warning) { report.add("{warning}\n") }
+  for entry in entries(site) {
+    report.add("{site.files[entry.file].path}\n")
+    for each_problem in entry.problems {
+      report.add("  {wording.explanation(site, entry.file, each_problem)}\n")
+    }
+  }
+
+  report
+}

@@ -1,0 +1,81 @@
+import ./plans { Plan }
+import ./samples
+
+test "each file that has a problem is listed, with its problems below it" {
+  expect text(Site.of(samples.bakery())) == """
+    Missing 1, Anchors 1, Capitals 1, Unreachable 3, Unread 0
+    about.html
+      Line 1: menu/#cakes → no #cakes in menu/index.html
+      Line 2: img/Team.jpg → capitals differ from img/team.jpg
+    img/team.jpg
+      Unreachable on a server: the way here only works if capitals are ignored.
+    menu/index.html
+      Line 1: prices.pdf → missing: menu/prices.pdf
+    old/a.html
+      Unreachable: there are links here, but none on a trail from the home page.
+    old/b.html
+      Unreachable: there are links here, but none on a trail from the home page.
+
+    """
+}
+
+test "the counts are of files, and a problem that's there twice is listed twice" {
+  expect text(Site.of(samples.sources([("index.html", "<a href=a><a href=a>")]))).lines() == [
+    "Missing 1, Anchors 0, Capitals 0, Unreachable 0, Unread 0",
+    "index.html",
+    "  Line 1: a → missing: a",
+    "  Line 1: a → missing: a",
+  ]
+}
+
+test "any warning about the home page is the second line" {
+  (sources, home, warning) = each(
+    (samples.sources([]), "/", "No home page: index.html is missing. Name another with --home."),
+    (
+      samples.bakery(),
+      "About.html",
+      "No home page on a server: about.html has the wrong capitals.",
+    ),
+    (samples.bakery(), "../a.html", "No home page: --home has to be in the folder."),
+  )
+  expect text(Site.of(sources, home)).lines()[1] == warning
+}
+
+// How each line of a report begins after the counts and the warning, from the plan alone.
+fn planned_starts(plan: Plan) -> List<Text> {
+  var starts = List<Text>()
+  for name in plan.files() {
+    var below = List<Text>()
+    if plan.unread == name { below.push("  Not read: access is denied.\n") }
+    if plan.clicks(on_laptop: false)[Int(name)] is none { below.push("  Unreachable") }
+
+    // Each link has a line to itself, after a page's anchor and its <base>.
+    has_base = plan.bases.any(base => base.page == name)
+    first_line = if name.kind is not :page { 1 } else if has_base { 3 } else { 2 }
+    for at, link in plan.links_out(name) {
+      if plan.outcome(link) is :missing | :needs_other_capitals or plan.lacks_anchor(link) {
+        below.push("  Line {first_line + at}: ")
+      }
+    }
+
+    if not below.is_empty() { starts += ["{name.path}\n"] + below }
+  }
+
+  starts
+}
+
+test "a generated site's report has the problems that were planned, and no others" (plan: Plan) {
+  site = Site.of(plan.sources(), plan.home_address(), plan.hosting())
+  var counted = List<Text>()
+  for at, title in ["Missing", "Anchors", "Capitals", "Unreachable", "Unread"] {
+    counted.push("{title} {plan.files().count(name => plan.filters(name)[at + 1])}")
+  }
+
+  var starts: List<Text> = ["{counted.join(", ")}\n"]
+  if plan.clicks(on_laptop: false).all(clicks => clicks is none) { starts.push("No home page") }
+  starts += planned_starts(plan)
+
+  lines = text(site).lines()
+  expect lines.size == starts.size
+  for at, line in lines { expect "{line}\n".starts_with(starts[at]) }
+}
