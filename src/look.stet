@@ -32,3 +32,22 @@ pub fn as_drawn(text: Str) -> Text {
 
   drawn
 }
+
+const tab_columns = 8
+
+// What `ui.label` shows for `text`, given all the room that it needs.
+pub fn as_in_label(text: Str) -> Text {
+  var shown = "", column = 0
+  for at, piece in text.split('\t').list() {
+    gap = if at == 0 { 0 } else { tab_columns - column % tab_columns }
+    drawn = as_drawn(unicode.split_where(piece, sets_direction).join(""))
+    shown += " ".repeat(gap) + drawn
+    column += gap + unicode.display_width(drawn)
+  }
+
+  shown
+}
+
+fn sets_direction(char: Char) -> Bool {
+  char is '\u{61c}' | '\u{200e}' | '\u{200f}' | '\u{202a}'..='\u{202e}' | '\u{2066}'..='\u{2069}'
+}

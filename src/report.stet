@@ -1,5 +1,6 @@
 // The report of a whole site's problems.
 import ./filter { Filter }
+import ./look { as_drawn, as_in_label }
 import ./problem { Problem }
 import ./site { Site }
 import ./wording
@@ -24,13 +25,14 @@ fn counts(site: Site) -> Text {
     .join(", ")
 }
 
+// A path is written as the list shows it, and a sentence as the panel does.
 pub fn text(site: Site) -> Text {
   var report = "{counts(site)}\n"
-  if wording.home_warning(site) is some(warning) { report.add("{warning}\n") }
+  if wording.home_warning(site) is some(warning) { report.add("{as_in_label(warning)}\n") }
   for entry in entries(site) {
-    report.add("{site.files[entry.file].path}\n")
+    report.add("{as_drawn(site.files[entry.file].path)}\n")
     for each_problem in entry.problems {
-      report.add("  {wording.explanation(site, entry.file, each_problem)}\n")
+      report.add("  {as_in_label(wording.explanation(site, entry.file, each_problem))}\n")
     }
   }
 

@@ -41,6 +41,17 @@ test "any warning about the home page is the second line" {
   expect text(Site.of(sources, home)).lines()[1] == warning
 }
 
+test "a control character is written as the screen shows it, and breaks no line" {
+  sources = samples.sources([("a\n\tb.html", "<a href='x\x1b\ny\tz\u{202e}.'><a href=p%0D%0Aq>")])
+  expect text(Site.of(sources, "c%0Ad")).lines()[1..] == [
+    "No home page: c?d is missing. Name another with --home.",
+    "a??b.html",
+    "  Unreachable: no other page or style sheet links here.",
+    "  Line 1: x??y    z. → missing: x?yz.",
+    "  Line 2: p%0D%0Aq → missing: p??q",
+  ]
+}
+
 // How each line of a report begins after the counts and the warning, from the plan alone.
 fn planned_starts(plan: Plan) -> List<Text> {
   var starts = List<Text>()
