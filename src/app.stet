@@ -3,6 +3,8 @@ import ./filter { Filter }
 import ./site { Site }
 import ./visit { Visit }
 
+pub type SaveOutcome = saved | not_saved(why: Text)
+
 // The large parts are frozen because the event loop copies the App for each key.
 pub type App {
   pub readonly folder_name: Text,
@@ -12,6 +14,7 @@ pub type App {
   pub row: Size = 0,
   pub visits: List<Visit> = [],  // the files that were opened, of which the last is on the screen
   pub reread_failure: Text? = none,
+  pub last_save: SaveOutcome? = none,  // until the user moves on
 }
   // The lists are never out of step with the site.
   claim @picked.value.size == Filter.all.size
@@ -44,6 +47,7 @@ pub fn App.choose_filter(edit self, filter: Filter) {
 
   selected = @selected_file()
   @filter = filter
+  @last_save = none
   @select(selected)
 }
 
@@ -53,6 +57,7 @@ pub fn App.open(edit self, file: Size) {
   claim @visits.last()?.file == file
   claim if (old self).has_current_visits() { @has_current_visits() }
 
+  @last_save = none
   if @visits.last()?.file != file { @visits.push(Visit.new(@site, file)) }
 }
 

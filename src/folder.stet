@@ -1,4 +1,4 @@
-// Reads a site's folder from the disk. No other module touches files.
+// Reads a site's folder from the disk. No other module reads the site's files.
 import io
 
 pub table Kind | label: Str {

@@ -9,6 +9,7 @@ import extra/term_ui as ui
 import ./app { App }
 import ./folder
 import ./hosting { Hosting }
+import ./report
 import ./site { Site }
 import ./view
 
@@ -34,9 +35,10 @@ fn read_site(options: Options, hosting: Hosting) -> Site {
 
 // Takes over the terminal, runs the view until it ends, and then puts the terminal back.
 fn run_on_screen(edit app: App, options: Options, hosting: Hosting) -> ui.Ending {
+  top = options.folder.path()
   (ending, received) = terminal.full_screen(time_to_stop, screen => with ScreenIo = screen.io() {
     ui.run(edit app, (edit draft, edit provider) => with ui.View = edit provider {
-      view.show(edit draft, () => read_site(options, hosting))
+      view.show(edit draft, () => read_site(options, hosting), site => report.save(site, top))
     })
   })
 

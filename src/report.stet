@@ -1,9 +1,16 @@
-// The report of a whole site's problems.
+// The report of a whole site's problems, which is the only file that the program writes.
+import file_details
+import io
 import ./filter { Filter }
 import ./look { as_drawn, as_in_label }
 import ./problem { Problem }
 import ./site { Site }
 import ./wording
+
+// It's in the folder that the program was started from.
+pub const file_name = "handover-report.txt"
+
+pub type NotSaved { pub why: Text }
 
 // What the report says of one file.
 data Entry { file: Size, problems: List<Problem> }
@@ -37,4 +44,22 @@ pub fn text(site: Site) -> Text {
   }
 
   report
+}
+
+// `top` is the folder that `site` was read from, which saving must never change.
+pub fn save(site: Site, top: Path) {
+  {
+    // A save would follow a link, even to a file in the site that isn't there yet.
+    if file_details.metadata(file_name, follow: false)?.kind == :link {
+      fail NotSaved { why: "{file_name} is a symbolic link" }
+    }
+
+    if io.is_within(file_name, top) {
+      fail NotSaved { why: "it would be inside the site. Start from a folder outside it" }
+    }
+
+    io.save(file_name, text(site))
+  } catch io.Error(e) {
+    fail NotSaved { why: e.unquoted() }
+  }
 }

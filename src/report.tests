@@ -1,5 +1,8 @@
+import system { FakeDisk }
 import ./plans { Plan }
 import ./samples
+
+with Fs, Disk, FileInfo, FileControl = FakeDisk.new()
 
 test "each file that has a problem is listed, with its problems below it" {
   expect text(Site.of(samples.bakery())) == """
@@ -89,4 +92,61 @@ test "a generated site's report has the problems that were planned, and no other
   lines = text(site).lines()
   expect lines.size == starts.size
   for at, line in lines { expect "{line}\n".starts_with(starts[at]) }
+}
+
+// Returns why the bakery's report wasn't saved, or none if it was.
+fn save_bakery(top: Path) -> Text? {
+  save(Site.of(samples.bakery()), top) catch e { return e.why }
+  none
+}
+
+test "it isn't saved in the site's folder or below it, however that's named" {
+  run_as_written()
+  Fs.write_file(file_name, "a file of the site")
+  file_details.make_symlink(".", "alias")
+  before = copy Fs.files
+  top = each(0..5)
+  expect save_bakery(match top {
+    0 => "."
+    1 => ".."
+    2 => "/here"
+    3 => "../here/"
+    else => "alias"
+  }) == "it would be inside the site. Start from a folder outside it"
+
+  expect Fs.files == before
+}
+
+test "it's saved beside a site whose name begins in the same way, or one that's gone" {
+  run_as_written()
+  if each(false, true) { Fs.write_file("handover/index.html", "") }
+  expect save_bakery("handover") is none
+  expect io.read_text(file_name) == text(Site.of(samples.bakery()))
+}
+
+test "it isn't saved through a symbolic link" {
+  run_as_written()
+  Fs.write_file("site/index.html", "home")
+  Fs.write_file("diary.txt", "private")
+  target = each("site/index.html", "site/new.txt", "diary.txt")
+  file_details.make_symlink(system.any_path(target), file_name)
+  before = copy Fs.files
+  expect save_bakery("site") == "handover-report.txt is a symbolic link"
+  expect Fs.files == before
+}
+
+test "a hard link to one of the site's files is replaced, and that file is kept" {
+  run_as_written()
+  Fs.write_file("site/index.html", "home")
+  file_details.make_hard_link("site/index.html", file_name)
+  expect save_bakery("site") is none and io.read_text("site/index.html") == "home"
+}
+
+test "a full disk leaves the earlier report, and nothing else" {
+  run_as_written()
+  Fs.write_file(file_name, "earlier\n")
+  before = copy Fs.files
+  Fs.free_bytes = each(0, 100)
+  expect save_bakery("site") is some(why) and why.contains("full")
+  expect Fs.files == before
 }

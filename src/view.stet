@@ -7,25 +7,41 @@ import ./file_view
 import ./filter { Filter }
 import ./look { broken, muted, path_label, strong, warning }
 import ./problem
+import ./report { NotSaved }
 import ./site { Site }
 import ./wording
 
 // This runs again after every key, so change the state only inside a handler.
-pub fn show(edit app: App, read_site: fn() -> Site fails io.Error) {
+pub fn show(
+  edit app: App,
+  read_site: fn() -> Site fails io.Error,
+  save_report: fn(Site) fails NotSaved,
+) {
   heading(app)
   if app.visits.is_empty() { list_screen(edit app) } else { file_screen(edit app) }
   if ui.is_pressed(:char('r'), help: "read again") { reread(edit app, read_site) }
+  if ui.is_pressed(:char('s'), help: "save") { save(edit app, save_report) }
   if ui.is_pressed(:char('q'), help: "quit") { ui.quit() }
   ui.key_help()
 }
 
 fn reread(edit app: App, read_site: fn() -> Site fails io.Error) {
+  app.last_save = none
   site = read_site() catch e {
     app.reread_failure = "These are the old results, since the folder can't be read again: {e}"
     return
   }
 
   app.replace_site(site)
+}
+
+fn save(edit app: App, save_report: fn(Site) fails NotSaved) {
+  save_report(app.site) catch e {
+    app.last_save = :not_saved(e.why)
+    return
+  }
+
+  app.last_save = :saved
 }
 
 fn list_screen(edit app: App) {
@@ -70,6 +86,12 @@ fn heading(app: App) {
       "Not everything could be read, so some results may be wrong. See Unread.",
       style: warning,
     )
+  }
+
+  match app.last_save {
+    some(:saved) => ui.text("Saved {report.file_name}", style: strong)
+    some(:not_saved(why)) => ui.text("Not saved: {why}.", style: broken)
+    none => {}
   }
 }
 

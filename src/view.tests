@@ -15,7 +15,7 @@ fn changed_bakery() -> Site { Site.of(samples.bakery()[1..]) }
 
 fn render(edit session: ui.Session, edit app: App) -> tui.Frame {
   session.render((edit provider) => with ui.View = edit provider {
-    show(edit app, () => changed_bakery())
+    show(edit app, () => changed_bakery(), _ => {})
   })
 }
 
@@ -433,7 +433,7 @@ fn way_back_after_r(deleted: Str?) -> List<Text> {
   for keys in ["\r\r\rr", escape, escape, escape] {
     session.send_keys(keys, uses_alt: false)
     lines = lines_of(session.render((edit provider) => with ui.View = edit provider {
-      show(edit app, () => Site.of(chain.filter(source => deleted != source.path)))
+      show(edit app, () => Site.of(chain.filter(source => deleted != source.path)), _ => {})
     }))
 
     shown.push(if lines[1].starts_with("All ") { "the list" } else { copy lines[1] })
@@ -453,10 +453,64 @@ test "if the folder can't be read again, the screen says that its results are ol
   var app = App.new("bakery", Site.of(samples.bakery())), session = ui.Session.new((80, 24))
   session.send_keys("r")
   frame = session.render((edit provider) => with ui.View = edit provider {
-    show(edit app, () => fail io.error("bakery", :missing))
+    show(edit app, () => fail io.error("bakery", :missing), _ => {})
   })
 
   expect frame.text().contains("These are the old results") and frame.text().contains("about.html")
+}
+
+const saved = "Saved handover-report.txt"
+
+// The screen after each of `presses`, when r can't read the folder and s can't save.
+fn failing_screens(presses: [Str]) -> List<Text> {
+  var app = App.new("bakery", Site.of(samples.bakery())), session = ui.Session.new((80, 24))
+  presses.map(keys => {
+    session.send_keys(keys)
+    session
+      .render((edit provider) => with ui.View = edit provider {
+        show(
+          edit app,
+          () => fail io.error("bakery", :missing),
+          _ => fail NotSaved { why: "no room" },
+        )
+      })
+      .text()
+  })
+}
+
+test "the key help shows s, even at 60 columns" {
+  var app = App.new("bakery", Site.of(samples.bakery())), session = ui.Session.new((60, 24))
+  session.send_keys(each("", "\r"))
+
+  // In an opened file it wraps onto a second row.
+  expect lines_of(render(edit session, edit app)).join(" ").ends_with("s save q quit")
+}
+
+test "what s says goes when a file is opened, the filter changes or r is pressed" {
+  (before, after) = each(("", "\r"), ("", "2"), ("", right), ("", "r"), ("\r", "\r"), ("\r", "r"))
+  expect bakery_after("{before}s").has(saved)
+  expect bakery_after("{before}s{after}") == bakery_after("{before}{after}")
+
+  screens = failing_screens(["{before}s", after])
+  expect screens[0].contains("Not saved: no room.") and not screens[0].contains(saved)
+  expect screens[1] == failing_screens(["{before}{after}"])[0]
+}
+
+test "s keeps the filter, the selection, the focus and the way back" {
+  (before, after) = each(
+    ("5{down}", ""),
+    ("5{down}", "{down}"),
+    ("\r{down}", ""),
+    ("\r{right}", ""),
+    ("2\r\t{up}", "{up}"),
+    ("4\r{down}\r", escape),
+    ("4\r{down}\r", "l"),
+  )
+  with_s = frame_after(samples.bakery(), "{before}s{after}")
+  without = frame_after(samples.bakery(), "{before}{after}")
+  expect ui.highlighted_text(with_s) == ui.highlighted_text(without)
+  expect lines_of(with_s).filter(line => line != saved and line != "")
+    == lines_of(without).filter(line => line != "")
 }
 
 test "no keys or clicks break the view, at any size" (choices: List<u8>, columns: u8, rows: u8) {
@@ -481,7 +535,7 @@ fn Screen.press(edit self, keys: Str, plan: Plan) -> List<Text> {
   edit app = @app
   @session.send_keys(keys, uses_alt: false)
   lines_of(@session.render((edit provider) => with ui.View = edit provider {
-    show(edit app, () => site_of(plan))
+    show(edit app, () => site_of(plan), _ => {})
   }))
 }
 
