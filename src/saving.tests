@@ -1,0 +1,179 @@
+// These tests run the real main on a simulated machine, whose files can change while it's open.
+import extra/tui
+import server/scenarios { HostProcess, read_file, start_command, wait, write_file }
+import ./main
+
+const report_file = "handover-report.txt"
+const saved = "Saved handover-report.txt"
+
+const three_faults: [(Str, [u8])] = [
+  ("site/index.html", "<a href=gone.html>\n<a href=Menu.html>\n<a href=about.html#team>\n"),
+  ("site/about.html", ""),
+  ("site/menu.html", ""),
+]
+
+const three_faults_report = """
+  Missing 1, Anchors 1, Capitals 1, Unreachable 1, Unread 0
+  index.html
+    Line 1: gone.html → missing: gone.html
+    Line 2: Menu.html → capitals differ from menu.html
+    Line 3: about.html#team → no #team in about.html
+  menu.html
+    Unreachable on a server: the way here only works if capitals are ignored.
+
+  """
+
+fn open(arguments: Str = "site") -> HostProcess {
+  program = start_command(arguments, has_terminal: true)
+  wait(1s)
+  program
+}
+
+// Returns what's then on the screen.
+fn press(program: HostProcess, keys: Str) -> Text {
+  program.type_text(keys)
+  wait(1s)
+  var screen = tui.Pane.new(80, 24, 0)
+  _ = screen.push(program.terminal_output().bytes)
+  screen.frame(0).text()
+}
+
+fn quit(program: HostProcess) {
+  program.type_text("q")
+  expect program.wait_for_exit(1s) == 0
+}
+
+test "s saves the same report from any filter or file, and stays there" with scenarios {
+  (keys, still_shown) = each(
+    ("s", "Every file in the folder"),
+    ("6s", "Files and folders that couldn't be checked"),
+    ("\rs", "\nabout.html (page)\n"),
+  )
+  scenarios.run(main.main, autostart: false, files: three_faults, () => {
+    screen = press(open(), keys)
+    expect screen.contains(saved) and screen.contains(still_shown)
+    expect read_file(report_file) == three_faults_report
+  })
+}
+
+test "no report is made without s" with scenarios {
+  scenarios.run(main.main, autostart: false, files: three_faults, () => {
+    quit(open())
+    expect read_file(report_file) is none
+  })
+}
+
+test "the report is of the site as it was last read" with scenarios {
+  scenarios.run(main.main, autostart: false, files: three_faults, () => {
+    program = open()
+    write_file("site/gone.html", "")
+    _ = press(program, "s")
+    expect read_file(report_file) == three_faults_report
+
+    _ = press(program, "rs")
+    expect read_file(report_file) == three_faults_report
+      .replace("Missing 1", "Missing 0")
+      .replace("  Line 1: gone.html → missing: gone.html\n", "")
+  })
+}
+
+test "nothing in the report is cut short, even on a narrow screen" with scenarios {
+  names = ["a", "b", "c", "d", "e".repeat(200)]
+  scenarios.run(main.main, autostart: false, () => {
+    write_file("site/index.html", names.map(name => "<a href={name}>\n").join(""))
+    program = open()
+    program.resize(60, 24)
+    _ = press(program, "s")
+
+    var expected = "Missing 1, Anchors 0, Capitals 0, Unreachable 0, Unread 0\nindex.html\n"
+    for at, name in names { expected.add("  Line {at + 1}: {name} → missing: {name}\n") }
+    expect read_file(report_file) == expected
+  })
+}
+
+test "a longer report is replaced whole" with scenarios {
+  scenarios.run(main.main, autostart: false, () => {
+    write_file("site/index.html", "")
+    write_file(report_file, "An earlier line\n".repeat(100))
+    _ = press(open(), "s")
+    expect read_file(report_file) == "Missing 0, Anchors 0, Capitals 0, Unreachable 0, Unread 0\n"
+  })
+}
+
+test "the report warns of a missing home page and an unread file" with scenarios {
+  scenarios.run(main.main, autostart: false, () => {
+    write_file("site/send.php", "")
+    _ = press(open(), "s")
+    expect read_file(report_file) == """
+      Missing 0, Anchors 0, Capitals 0, Unreachable 1, Unread 1
+      No home page: index.html is missing. Name another with --home.
+      send.php
+        Not read: a server builds it, so its links aren't checked.
+        Unreachable: no other page or style sheet links here.
+
+      """
+  })
+}
+
+test "the report follows --at and --was" with scenarios {
+  addresses = ["https://old.example/a.html", "/a.html", "https://other.example/"]
+  scenarios.run(main.main, autostart: false, () => {
+    write_file("site/index.html", addresses.map(address => "<a href='{address}'>\n").join(""))
+    _ = press(open("site --at https://ann.example/bakery/ --was old.example"), "s")
+    expect read_file(report_file) == """
+      Missing 1, Anchors 0, Capitals 0, Unreachable 0, Unread 0
+      index.html
+        Line 1: https://old.example/a.html → still points to an old host
+        Line 2: /a.html → leaves the site's folder
+
+      """
+  })
+}
+
+test "if a folder has the report's name, the screen says so and carries on" with scenarios {
+  scenarios.run(main.main, autostart: false, files: three_faults, () => {
+    write_file("{report_file}/kept", "kept")
+    program = open()
+    expect press(program, "s").contains("Not saved: handover-report.txt: it's a folder.")
+    expect read_file("{report_file}/kept") == "kept"
+
+    screen = press(program, "\r")
+    expect screen.contains("\nabout.html (page)\n") and not screen.contains("Not saved")
+    quit(program)
+  })
+}
+
+test "started inside the site, s says why it doesn't save" with scenarios {
+  scenarios.run(main.main, autostart: false, files: three_faults, () => {
+    expect press(open("."), "s").contains("Not saved: it would be inside the site.")
+    expect read_file(report_file) is none
+  })
+}
+
+test "whatever fails, an earlier report is replaced whole or left as it was" with scenarios {
+  earlier = "An earlier line\n".repeat(100)
+  scenarios.run(main.main, autostart: false, files: three_faults, () => {
+    write_file(report_file, earlier)
+    program = open()
+    screen = simulate(() => press(program, "s"))
+    scenarios.power_loss()
+    now = read_file(report_file)
+    expect now == three_faults_report or (now == earlier and not screen.contains(saved))
+  })
+}
+
+test "two copies that save at once leave the whole report of one" with scenarios {
+  scenarios.run(main.main, autostart: false, files: three_faults, () => {
+    write_file("other/index.html", "")
+    programs = [open("site"), open("other")]
+    simulate(only: [], () => {
+      for program in programs { program.type_text("s") }
+      wait(1s)
+    })
+
+    for program in programs { expect press(program, "").contains(saved) }
+    now = read_file(report_file)
+    expect now == three_faults_report
+      or now == "Missing 0, Anchors 0, Capitals 0, Unreachable 0, Unread 0\n"
+  })
+}
