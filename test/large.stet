@@ -1,4 +1,5 @@
 // Opens a site that's far larger than a freelancer's, with the longest trail that it could have.
+// Then it saves a report in which every link but those to the next page is broken.
 import io
 import ./driver { Driver }
 
@@ -26,5 +27,17 @@ fn main() {
   program.press("2\r")
   program.wait_for("Shortest trail: 4,999 clicks")
   program.wait_for("missing: page5000.html")
+
+  for page in 0..page_count {
+    path: Path = "site/{name_of(page)}"
+    io.save(path, io.read_text(path).replace("id=title", ""), durable: false)
+  }
+
+  program.press("rs")
+  program.wait_for("Saved handover-report.txt")
+
+  // There are the counts, each page with its links back, and the last page's link to the next.
+  line_count = io.read_text("handover-report.txt").count("\n")
+  if line_count != 1 + page_count * (1 + back_links) + 1 { panic("it has {line_count} lines") }
   program.quit()
 }

@@ -1,4 +1,5 @@
-// Finds a link with the wrong capitals in the built program, mends it, and follows the trail.
+// Finds a link with the wrong capitals in the built program, saves it in a report, mends it, and
+// follows the trail.
 import io
 import ./driver { Driver }
 
@@ -11,6 +12,12 @@ fn main() {
   program.wait_for("Capitals 1   Unreachable 1")
   program.press("4")
   program.wait_for("About.html → capitals differ from about.html")
+  program.press("s")
+  program.wait_for("Saved handover-report.txt")
+  report = io.read_text("handover-report.txt")
+  if not report.contains("index.html\n  Line 1: About.html → capitals differ from about.html\n") {
+    panic("the report is {report}")
+  }
 
   io.save("site/index.html", `<a href="about.html">About us</a>`)
   program.press("r")
