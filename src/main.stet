@@ -29,6 +29,9 @@ Options is cli.Cli {
 // How long the program has to finish after a signal such as SIGTERM.
 const time_to_stop = 5s
 
+// Nothing is written but the report.
+claim never uses files except [files.read, report.save]
+
 fn read_site(options: Options, hosting: Hosting) -> Site {
   Site.of(folder.read_all(options.folder.path()), options.home, hosting)
 }

@@ -3,7 +3,7 @@ import file_details
 import io
 import ./filter { Filter }
 import ./look { as_drawn, as_in_label }
-import ./problem { Problem }
+import ./problem { Problem, is_under_a_filter }
 import ./site { Site }
 import ./wording
 
@@ -16,8 +16,16 @@ pub type NotSaved { pub why: Text }
 data Entry { file: Size, problems: List<Problem> }
 
 fn entries(site: Site) -> List<Entry> {
+  // A file is listed exactly when a filter finds fault with it, once and in the order of the list.
+  claim result.map(entry => entry.file)
+    == range_list(0, site.files.size).filter(file => is_under_a_filter(site, file))
+  claim every entry in result { problem.are_all_in(entry.problems, site, entry.file) }
+
   var found = List<Entry>()
   for file in 0..site.files.size {
+    invariant found.map(entry => entry.file)
+      == range_list(0, file).filter(done => is_under_a_filter(site, done))
+
     problems = problem.all_in(site, file)
     if not problems.is_empty() { found.push(Entry { file, problems }) }
   }
@@ -48,6 +56,10 @@ pub fn text(site: Site) -> Text {
 
 // `top` is the folder that `site` was read from, which saving must never change.
 pub fn save(site: Site, top: Path) {
+  claim before io.save(path, _, _) { io.is_within(path, top) returned false }
+  claim if succeeds { io.save returned _ }
+  claim never uses files except [files.read, io.save]
+
   {
     // A save would follow a link, even to a file in the site that isn't there yet.
     if file_details.metadata(file_name, follow: false)?.kind == :link {
