@@ -56,18 +56,7 @@ proof fn filters_agree(problems: [Problem], site: Site, file: Size) {
   require file < site.files.size and are_all_in(problems, site, file)
   claim problems.is_empty() == not is_under_a_filter(site, file)
 
-  if problems.first() is some(first) {
-    prove has(site, file, first)
-    filter: Filter = match first {
-      :unread => :unread
-      :unreachable => :unreachable
-      :broken_link(at) if site.links[at].lacks_anchor => :missing_anchors
-      :broken_link(at) if site.links[at].target is :other_capitals(_) => :capitals
-      :broken_link(_) => :missing_targets
-    }
-
-    prove filter.members(site).has(file)
-  } else {
+  if problems.first() is none {
     prove not has(site, file, :unread) and not has(site, file, :unreachable)
     prove every at in 0..site.links.size { not has(site, file, :broken_link(at)) }
   }

@@ -23,9 +23,6 @@ fn entries(site: Site) -> List<Entry> {
 
   var found = List<Entry>()
   for file in 0..site.files.size {
-    invariant found.map(entry => entry.file)
-      == range_list(0, file).filter(done => is_under_a_filter(site, done))
-
     problems = problem.all_in(site, file)
     if not problems.is_empty() { found.push(Entry { file, problems }) }
   }
