@@ -26,11 +26,29 @@ img/team.svg                          1     0      - unreachable
 | Tab | | switch between the trail and the links |
 | Esc or Backspace | | go back, or press l to go straight to the list |
 | r | read the folder again, after you've mended something | the same |
+| s | save all the problems in handover-report.txt | the same |
 | q | quit | the same |
 
 Missing, Anchors and Capitals list the files that *contain* a bad link, since those are the ones to
 edit. Unread lists what couldn't be checked. That includes the pages that a server builds, whose names
 end in .php, .phtml, .shtml, .asp, .aspx, .jsp or .cfm, in any capitals.
+
+## Save a report
+Press s to save handover-report.txt in the folder that you started the program from, in place of any
+earlier one. It covers the whole site as it was last read, whichever filter is chosen, so press r first
+if you've mended something. The first line counts files, as the filters do.
+
+```
+Missing 1, Anchors 0, Capitals 1, Unreachable 1, Unread 0
+index.html
+  Line 1: gone.html → missing: gone.html
+  Line 2: Menu.html → capitals differ from menu.html
+menu.html
+  Unreachable on a server: the way here only works if capitals are ignored.
+```
+
+Start from outside the site. A report is never saved inside it, as it would be after `handover .`, or
+through a symbolic link. The screen then says "Not saved:" and why.
 
 ## Say how it will be served
     tmp/handover site --at https://bakery.example
@@ -105,6 +123,9 @@ They cover the runs that get that far: nothing proves that a damaged file can't 
 - After r, the lists and any file that's still open are those of the new reading. The opened files to
   go back through are the same ones in the same order, without those that are gone, and with none
   twice in a row.
+- The files that go into a report are exactly those that a filter finds fault with, in the order of the
+  list. Each has all of its own problems, once each, and no others. Putting them into words and lines
+  is only tested.
 
 ## What's only tested
 - Reading the folder, and marking what couldn't be read or is built by a server. That includes a disk
@@ -121,11 +142,18 @@ They cover the runs that get that far: nothing proves that a damaged file can't 
 - The keys, keeping your place in the list after r, and all that's drawn. That includes how a step of a
   trail is shortened. Control characters in names, addresses, a link's words and the command line are
   tested never to reach the terminal.
+- The report's text, the order of a file's problems in it, and that s saves the latest reading. An
+  earlier report is replaced whole or left as it was, even if the disk or the power fails, the program
+  is killed or two copies save at once.
 
 Generated sites have style sheets, pictures, lazy loading, folder addresses, bases, private hosts,
 escaped names, unread files, other home pages, subfolders, full addresses, old hosts and bare pages.
-They're checked from their text to the screen, before and after r, against a plain model. A script
-opens a site of 5,000 pages in the built program.
+They're checked from their text to the screen, before and after r, against a plain model. It also says
+which files and lines their reports should name. A script opens a site of 5,000 pages in the built
+program, and saves a report of 250,000 problems.
 
 ## What's checked as it runs
-The program can't change your site: the runtime lets it read the folder that you name, and nothing else.
+The runtime lets the program read the folder that you name and write handover-report.txt, and nothing
+else. Before each save, the program checks that this file isn't a symbolic link and isn't inside the
+site. It's proved that nothing is written unless the second check has passed. The checks themselves are
+only tested, and would miss a link that's made in between, or a site that's mounted in a second place.
