@@ -1,4 +1,5 @@
 // These tests run the real main on a simulated machine, whose files can change while it's open.
+import sim
 import extra/tui
 import server/scenarios { HostProcess, read_file, start_command, wait, write_file }
 import ./main
@@ -166,6 +167,9 @@ test "two copies that save at once leave the whole report of one" with scenarios
   scenarios.run(main.main, autostart: false, files: three_faults, () => {
     write_file("other/index.html", "")
     programs = [open("site"), open("other")]
+
+    // Otherwise the simulator may hold a copy back for longer than the test waits.
+    sim.set_max_delay(10ms)
     simulate(only: [], () => {
       for program in programs { program.type_text("s") }
       wait(1s)
