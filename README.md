@@ -88,44 +88,50 @@ place that isn't checked.
 NOTES.md has the finer rules.
 
 ## What's proved
-The proofs start from the files and options as they were read, and the addresses and anchors that were
-found. They end at the lists, counts and trails that the screen is given, at the start and after r.
-They cover the runs that get that far: nothing proves that a damaged file can't stop the program.
+The proofs cover the middle of the job. Before them, the program reads the folder and the options, finds
+the addresses and anchors, and picks out each address's scheme and host. After them, it draws the screen
+and words the report. Those parts are only tested, so a link that the program overlooks is outside every
+rule here. Nor is it proved that a damaged file can't stop the program.
 
-- Each address that was found becomes exactly one link, and there are no others. It's resolved from
-  its own file or from that file's `<base>`, unless it's a `url()` that was found to need quotes.
+Where an address leads:
+- Each address becomes exactly one link, and there are no others. It's resolved from its own file or
+  from that file's `<base>`. Unlike in a browser, that includes a style sheet or script that comes
+  before the `<base>`. A `url()` that lacks the quotes it needs goes under Missing instead.
 - In a file with no `<base>`, a plain address is followed step by step from the file's own folder, or
   from the top of the host if it starts with `/`. Plain means only ASCII letters, digits and `- _ . /`,
   with no host.
-- With `--at`, a place on the host is in the folder exactly when it begins with the whole names of the
-  site's path. If it does so only with capitals ignored, the link is listed under Capitals, or under
-  Missing if no file matches. Any other place is listed under Missing, unless a full address gave it.
-  A full address that's found to be on the site's host leads to the place that its path does, and one
-  that's found to be on an old host is listed under Missing.
-- A plain address is never passed as outside the site, whatever its `<base>` is. Nor is any other that's
-  found to have no scheme or host.
-- Once an address is resolved to a place in the folder, it's called fine exactly when a file has that
-  very name or is that folder's index page, or with `--bare-pages` has that name with .html added. The
-  first that's there wins, in the order of NOTES.md. If none is, the link's own file is listed under
-  Capitals when a name matches with capitals ignored, and otherwise under Missing. Capitals and
-  accents are compared by the Unicode Standard's definitions, on the tables that come with Stet.
-  A symbolic link counts as a file, even if it leads nowhere.
+- An address with no scheme or host is never skipped as outside the site, whatever its `<base>` is.
+- With `--at`, a path on the host is inside the site exactly when it begins with the site's path, in
+  whole names. If only its capitals are wrong, the link goes under Capitals, or under Missing if no file
+  matches. A link that leaves the site's path goes under Missing, unless it names a host.
+- A full address on the site's host leads where its path does. One on an old host goes under Missing.
+
+Whether its file is there:
+- A link into the folder finds its file exactly when one has that very name or is that folder's index
+  page, or with `--bare-pages` has that name with .html added. NOTES.md says which comes first. A
+  symbolic link counts as a file, even if it leads nowhere.
+- Otherwise the link goes under Capitals if a name matches but for its capitals or how its accents are
+  encoded, and under Missing if none does. Names are compared by the Unicode tables that come with Stet.
 - A link's anchor is looked for in the page that it leads to, if that page could be read.
-- A file is unreachable exactly when no trail of links that work on a server leads to it from the
-  home page. Naming an HTML page in a `<link>` or as a picture doesn't lead to it.
+
+Trails:
+- A file is unreachable exactly when no trail leads to it from the home page. A link with the wrong
+  capitals doesn't lead anywhere, and nor does loading an HTML page as a picture or in a `<link>`.
 - An opened file's trail leads there from the home page, and none has fewer clicks. An unreachable
-  file gets the shortest trail that works on a laptop, if there is one, and that trail has a link or
-  a home page with the wrong capitals.
+  file gets the shortest trail that works if capitals are ignored, if there is one. That trail always
+  has a link or a home page with the wrong capitals.
+
+Lists and the report:
 - A file's links out are all of its own, and its links in are all that other files have to it, once
-  each. Opening it lists them all.
+  each. The same holds in an opened file.
 - Each filter lists and counts exactly the files that have its problem. Unread has exactly those that
   were marked as unread.
-- After r, the lists and any file that's still open are those of the new reading. The opened files to
-  go back through are the same ones in the same order, without those that are gone, and with none
-  twice in a row.
+- When r reads the folder again, the lists and any open file are those of the new reading. Going back
+  passes through the same files in the same order, without those that are gone, and with none twice in
+  a row.
 - The files that go into a report are exactly those that a filter finds fault with, in the order of the
-  list. Each has all of its own problems, once each, and no others. Putting them into words and lines
-  is only tested.
+  list. Each has all of its own problems, once each, and no others. Writing them out as lines, and the
+  counts above them, are only tested.
 
 ## What's only tested
 - Reading the folder, and marking what couldn't be read or is built by a server. That includes a disk
@@ -133,7 +139,7 @@ They cover the runs that get that far: nothing proves that a damaged file can't 
 - Decoding HTML, XHTML and CSS, and finding the addresses and anchors in them. That includes which
   addresses take a click, are loaded lazily, ignore a `<base>` or need quotes, and whether a `#part`
   matches an anchor.
-- Where any other address leads, such as one with an escape, a space, an accent, a query, a `#part` or
+- Where an address leads if it isn't plain, as with an escape, a space, an accent, a query, a `#part` or
   a host, and where a `<base>` or the home page's address does. That includes which hosts are private.
   Short paths are compared with a URL library, written from a file, from the top and in full.
 - Reading `--at` and `--was`, and using them again after r. Finding an address's scheme, host and port,
@@ -154,6 +160,9 @@ program, and saves a report of 250,000 problems.
 
 ## What's checked as it runs
 The runtime lets the program read the folder that you name and write handover-report.txt, and nothing
-else. Before each save, the program checks that this file isn't a symbolic link and isn't inside the
-site. It's proved that nothing is written unless the second check has passed. The checks themselves are
-only tested, and would miss a link that's made in between, or a site that's mounted in a second place.
+else. A save goes through a hidden file beside the report, which a kill may leave until the next save.
+
+Before each save, the program checks that the report isn't a symbolic link and isn't inside the site.
+It's proved that the second check is made, and passes, before anything is written. That it's given the
+site's folder, and that both checks answer rightly, is only tested. They would miss a link that's made
+just after them, or a site that's mounted in a second place.
