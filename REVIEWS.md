@@ -66,3 +66,100 @@ Something that works is called broken, or looks safe to delete:
 On the screen:
 - After `handover .`, s never saves. That's the open question in NOTES.md.
 - At 60 columns, four of the example's six filters lose their counts, as in `Missing…`.
+
+## 2027-01-09, at 7060c36
+This review looked where the one above didn't. The code hasn't changed, so that one's bugs still stand.
+I found five more, all on mistaken or unusual markup. I found no panic, lost data or slow step.
+
+### What I tried
+All of it was in the built program, in a terminal.
+- Permissions, as root without its right to ignore them: pages, folders and a site that can't be read,
+  also at r, and a report or its folder that can't be written. Each was reported, and a read-only report
+  stayed as it was.
+- Options before the folder and given twice, a site inside another, and a path of 6,000 bytes.
+- 20,000 generated addresses with escapes, backslashes, dots, queries and #parts, under `--at`, against
+  Node's URL parser. They differed only as NOTES.md says.
+- Markup that a browser ignores or repairs, inline SVG, XHTML, a late `<meta charset>`, and line numbers.
+- Focus and scrolling after empty filters, going back and r. Keys in a burst, a paste, Ctrl-Z, four
+  signals, a hangup, and redirected input and output.
+- Twelve kinds of page or style sheet with a piece repeated 80,000 times, and 4,000 redirects in a chain.
+  Each opened in under a second. Memory stayed level over 75 presses of r.
+
+What a browser does is from the standards, and not a run, except for the hosts in bug 5.
+
+### Bugs, worst first
+**1. A redirect or an `@import` that browsers ignore counts as a working link.** Two inputs:
+
+    index.html:  <meta http-equiv="refresh" content="url=about.html">
+
+    a.css:       p { color: red }
+                 @import "b.css";
+
+In the second, index.html loads a.css. Nothing else names about.html or b.css.
+- Right answer: about.html and b.css are unreachable, by rules 4 and 5 in NOTES.md. A browser ignores a
+  refresh that doesn't begin with its delay, and an `@import` that comes after a style rule. So a visitor
+  is stuck on a blank home page, or never gets b.css.
+- For each, the report is just `Missing 0, Anchors 0, Capitals 0, Unreachable 0, Unread 0`. The trails
+  end "opens  line 1 → about.html" and "loads  line 2 → b.css".
+- A refresh with no delay also gives false alarms: `content="no-cache"` says "missing: no-cache".
+
+**2. After an `<svg>` with no end tag, a script's text is taken for links.** index.html has:
+
+    <button><svg><path d="M0 0h9"/></button>
+    <script>h = '<a href="' + u + '">'</script>
+
+- Right answer: no problems. In a browser `</button>` closes the `<svg>`, and README.md says that
+  addresses aren't looked for in a script. With `</svg>` put in, the program agrees.
+- The report has `Line 2: ' + u + ' → missing: ' + u + '`. The same happens with a `<textarea>`.
+
+**3. A link in a `style` attribute of several lines gets the wrong line** (minor). index.html has:
+
+    <div
+      class="hero"
+      style="
+        color: red;
+        background: url(gone.png);
+      "
+    ></div>
+
+- Right answer: line 1, since NOTES.md says that it's the line on which the tag begins. Line 5, where
+  the address is, would also make sense.
+- The report has `Line 3: gone.png → missing: gone.png`.
+
+**4. A `<base>` inside a `<template>` or an `<svg>` is obeyed** (minor). about.html is there, and
+index.html has:
+
+    <template><base href="/x/"></template><a href="about.html">
+
+- Right answer: no problems. A browser ignores that `<base>`, and NOTES.md counts only a template's links
+  and anchors.
+- The program says "missing: x/about.html", and that about.html is unreachable.
+
+**5. A link to localhost passes if its dots are wide or escaped** (minor). index.html links to
+`http://127。0。0。1:8000/`, `http://127%2e0.0.1/` and `http://app%2elocalhost/`.
+- Right answer: each "only works on the author's computer". NOTES.md says that such a dot is a dot, and
+  Node's URL parser gives 127.0.0.1 and app.localhost.
+- The program reports none of the three, though it does report `http://192。168。0。1/`.
+
+### For the owner to decide
+I saw each of these. They look deliberate or lie outside the rules, but could hurt a user.
+
+A fault passes in silence:
+- `--at https://bakery.example/index.html`, as copied from an address bar, is taken for a folder. A link
+  to `https://bakery.example/gone.html` is then a neighbor's, and the report is clean.
+- `htp://example.org`, `//about.html`, `https://www.example .com`, `smb://nas/a.pdf` and a pasted `blob:`
+  address pass as outside the site.
+- A picture that nobody may read is called fine, and isn't under Unread. A server would refuse it.
+- `srcset="c.png 480px"` is called fine, though a browser drops it. `usemap="#Map"` isn't checked.
+
+Something that works is called broken, or looks safe to delete:
+- `style="--bg: url(../img/a.png)"` in index.html, used by `var(--bg)` in css/a.css, is resolved from the
+  page, as rule 1 says. A browser resolves it from the style sheet. So this one "climbs out of the
+  folder" and its picture is unreachable, while `url(img/a.png)`, which is broken, passes.
+- A page that's linked only from one that can't be read gets "no other page or style sheet links here".
+  The screen warns that results may be wrong, but the report doesn't.
+- `index.php/about` is missing, and a script's route such as `#/about` is a missing anchor.
+
+On the screen:
+- If I mend the chosen file under Missing and press r, the choice jumps to the top of the list. In an
+  opened file, r goes back to the first link out.
