@@ -5,7 +5,9 @@ import system { FakeDisk }
 import ./folder
 import ./hosting { Hosting }
 import ./report
+import ./samples
 import ./site { Site }
+import ./wording
 
 with Fs, Disk, FileInfo, FileControl = FakeDisk.new()
 
@@ -51,4 +53,55 @@ test "no comment, statement or other <style> makes an @import late" {
     + `p { color: red } --></style><style>@import "d.css";</style>`
   built = site_of([("index.html", page), ("b.css", ""), ("c.css", ""), ("d.css", "")])
   expect built.report() == [clean] and built.row("index.html") == (0, 3, 0)
+}
+
+// What's said of each link.
+fn Site.outcomes(self) -> List<Text> { @links.map(link => wording.outcome(self, link)) }
+
+// What may stand beside an @import. Some leave a rule open, so that the @import is inside it.
+table Css        | text: Str                         | has_braces: Bool {
+  comment        | `/* p { } */`                     | false
+  charset        | `@charset "{";`                   | false
+  layer_names    | `@layer a, b\{;`                  | false
+  braced_address | `@import url(#{); @import "#}";`  | false
+  style_rule     | `p { color: red }`                | true
+  empty_rule     | `p{}`                             | true
+  layer          | `@layer a { }`                    | true
+  font           | `@font-face { font-family: ";" }` | true
+  open_media     | `@media (width > 0) {`            | true
+  open_rule      | `p { color: red;`                 | true
+  open_supports  | `@supports (display: grid) {`     | true
+  open_bracket   | `p:not(.a { color: red }`         | true
+}
+
+table Import | text: Str {
+  string     | `@import "FILE";`
+  tight      | `@IMPORT'FILE'print;`
+  bare_url   | `@import /* ; */ url(FILE) layer(a);`
+  quoted_url | `@\69mport URL( "FILE" );`
+}
+
+test "an @import leads to its file exactly when no rule with braces has begun before it" (
+  pieces: List<(Css?, Import)>,
+) {
+  var css = "", is_late = false, names = List<Text>(), expected = List<(Text, Size?)>()
+  for at, (before, form) in pieces {
+    is_late = is_late or before?.has_braces == true
+    names.push("{at}.css")
+    css.add("{before?.text else ""}\n{form.text.replace("FILE", names[at])}\n")
+    expected.push(
+      if is_late { ("browsers ignore an @import after other rules", none) } else { (names[at], 0) }
+    )
+  }
+
+  (home, text) = each(
+    ("a.css", copy css),
+    ("a.html", "<style>p \{ }</style><p style='a: \{}'><style>{css}</style>"),
+    ("a.xhtml", "<style>p \{ }</style><style><![CDATA[{css}]]></style>"),
+  )
+  built = Site.of(samples.sources(names.map(name => (name[..], "")) + [(home, text[..])]), home)
+  expect built.links.size == pieces.size
+  for at, outcome in built.outcomes() {
+    expect (outcome, built.trails.clicks_to(at)) == expected[at]
+  }
 }

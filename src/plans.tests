@@ -43,7 +43,16 @@ pub table Serving | top: Str {
   in_subfolder    | "my%20sites/bakery/"
 }
 
-pub type Tag = link | frame | lazy_frame | picture | lazy_picture | link_element | style
+pub type Tag =
+  | link
+  | frame
+  | lazy_frame
+  | picture
+  | lazy_picture
+  | link_element
+  | style
+  | late_import
+
 pub type Anchor = no_anchor | own | lost
 
 pub data Written { from: Name, to: Name, spelling: Spelling, tag: Tag, anchor: Anchor }
@@ -103,10 +112,11 @@ fn Plan.text_of(self, name: Name) -> Text {
   }
 
   // A picture gets its addresses too, which nothing should read.
-  for link in @links.filter(link => link.from == name) {
+  for link in @written_in(name) {
     address = spell(link.to, link.spelling, start, @serving.top) + link.fragment()
     text.add(match link.tag {
       :style if name.kind is :style_sheet => "@import \"{address}\";\n"
+      :late_import if name.kind is :style_sheet => "p \{ } @import \"{address}\";\n"
       _ if name.kind is :style_sheet => "p \{ background: url('{address}') }\n"
       :link => "<a href=\"{address}\">Go</a>\n"
       :frame => "<iframe src=\"{address}\"></iframe>\n"
@@ -115,10 +125,24 @@ fn Plan.text_of(self, name: Name) -> Text {
       :lazy_picture => "<img data-src=\"{address}\">\n"
       :link_element => "<link href=\"{address}\">\n"
       :style => "<style>p \{ background: url(\"{address}\") }</style>\n"
+      :late_import => "<style>p \{ } @import \"{address}\";</style>\n"
     })
   }
 
   text
+}
+
+// In a style sheet, only the links before its first rule can be imports that work.
+fn Plan.written_in(self, name: Name) -> List<Written> {
+  var links = @links.filter(link => link.from == name), is_after_rule = false
+  for edit link in links {
+    if link.tag is not :style { is_after_rule = true }
+    if name.kind is :style_sheet and link.tag is :style and is_after_rule {
+      link.tag = :late_import
+    }
+  }
+
+  links
 }
 
 // The only anchor in a page is its own name.
@@ -172,6 +196,8 @@ fn barely_escaped(path: Str) -> Text { path.replace("%", "%25").replace("#", "%2
 pub type Outcome = works | needs_other_capitals | missing | unchecked
 
 pub fn Plan.outcome(self, link: Written) -> Outcome {
+  if link.tag is :late_import { return :missing }
+
   has_host = link.spelling is :on_another_site | :on_private_network | :in_full
     | :in_full_beside_the_site | :on_old_host
   is_spoiled = @serving is not :unsaid
@@ -200,7 +226,7 @@ fn Outcome.arrives(self, on_laptop: Bool) -> Bool {
 
 pub fn Plan.links_out(self, name: Name) -> List<Written> {
   if name.kind is :other or @unread == name or @absent.has(name) { return [] }
-  @links.filter(link => link.from == name)
+  @written_in(name)
 }
 
 pub fn Plan.links_in(self, name: Name) -> List<Written> {
