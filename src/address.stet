@@ -17,6 +17,7 @@ pub table Flaw    | explanation: Str {
   // As in https:/example.org, which an https server takes for a path of its own.
   no_host         | "doesn't begin with https:// and a host"
   unquoted        | "browsers ignore this url() unless it's in quotes"
+  late_import     | "browsers ignore an @import after other rules"
   leaves_folder   | "leaves the site's folder"
   other_base      | "its <base> is on another host"
   old_host        | "still points to an old host"

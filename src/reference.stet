@@ -1,4 +1,5 @@
 // An address as it's written in a page or a style sheet.
+import ./address { Flaw }
 
 // How a visitor gets to what an address names.
 pub table Way | label: Str {
@@ -13,7 +14,7 @@ pub table Way | label: Str {
 pub type Handling =
   | from_base
   | from_own_file  // whatever its <base> says
-  | refused        // it's in a url() that needs quotes and has none
+  | refused(Flaw)  // it's ignored, wherever it points
 
 pub data Reference {
   address: Text,

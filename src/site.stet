@@ -155,7 +155,7 @@ pub spec fn is_followed(link: Link, sources: [Source], hosting: Hosting) -> Bool
 
 pub spec fn destination_of(own: Source, found: Reference, hosting: Hosting) -> Destination {
   base_href = if found.handling is :from_own_file { none } else { scan(own).base }
-  if found.handling is :refused { return :flawed(:unquoted) }
+  if found.handling is :refused(flaw) { return :flawed(flaw) }
   hosting.resolve(hosting.base_of(own.path, base_href), found.address)
 }
 
@@ -195,7 +195,7 @@ fn find_links(sources: [Source], names: Catalog, hosting: Hosting) -> List<Link>
       destination: Destination = match reference.handling {
         :from_base => hosting.resolve(base, reference.address)
         :from_own_file => hosting.resolve(hosting.base_of(source.path, none), reference.address)
-        :refused => :flawed(:unquoted)
+        :refused(flaw) => :flawed(flaw)
       }
 
       target = names.locate(destination, hosting.has_bare_pages)

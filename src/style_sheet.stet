@@ -5,7 +5,7 @@ import ./reference { Handling, Reference }
 pub fn references(css: Str, first_line: Int = 1) -> List<Reference> {
   var found = List<Reference>(), scanner = Scanner { css: css.bytes, line: first_line }
   var functions = List<Text>()  // the name before each bracket that's still open
-  var previous_word = ""
+  var previous_word = "", has_met_braces = false
 
   while scanner.skip_spaces_and_comments() is some(byte) {
     line = scanner.line
@@ -23,9 +23,11 @@ pub fn references(css: Str, first_line: Int = 1) -> List<Reference> {
       scanner.advance()
       if byte == '(' { functions.push(previous_word) }
       if byte == ')' { _ = functions.pop() }
+      if byte == '{' { has_met_braces = true }
     }
 
     if address is some(written) and names_a_file(written) {
+      if previous_word == "@import" and has_met_braces { handling = :refused(:late_import) }
       found.push(Reference { address: written, way: :resource, line, handling })
     }
 
@@ -122,7 +124,7 @@ fn Scanner.read_url(edit self) -> (Text, Handling) {
   _ = @read_while(byte => byte != ')')
   written = @css[start..@at].trim().utf8_lossy()
   _ = @accept(')')
-  (written, :refused)
+  (written, :refused(:unquoted))
 }
 
 fn needs_no_quotes(byte: u8) -> Bool { byte is not 0..=' ' | '"' | '\'' | '(' | ')' | 0x7f }
