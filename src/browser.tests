@@ -105,3 +105,30 @@ test "an @import leads to its file exactly when no rule with braces has begun be
     expect (outcome, built.trails.clicks_to(at)) == expected[at]
   }
 }
+
+fn site_with_refresh(content: Str) -> Site {
+  page = "<meta http-equiv=\"refresh\" content=\"{content}\">"
+  site_of([("index.html", page), ("about.html", "")])
+}
+
+test "a redirect with no delay is reported, and leads nowhere" {
+  expect site_with_refresh(each("url=about.html", "; URL='about.html'")).report() == [
+    "Missing 1, Anchors 0, Capitals 0, Unreachable 1, Unread 0",
+    "about.html",
+    no_links_here,
+    "index.html",
+    "  Line 1: about.html → browsers ignore a redirect with no delay",
+  ]
+}
+
+test "a refresh with neither a delay nor a url= is no link" {
+  built = site_with_refresh("no-cache")
+  expect built.report()
+    == ["Missing 0, Anchors 0, Capitals 0, Unreachable 1, Unread 0", "about.html", no_links_here]
+  expect built.row("index.html") == (0, 0, 0)
+}
+
+test "a redirect with a delay takes no click" {
+  built = site_with_refresh(each("0; url=about.html", " .5,URL='about.html'", "3; about.html"))
+  expect built.report() == [clean] and built.row("about.html") == (1, 0, 0)
+}
