@@ -132,3 +132,38 @@ test "a redirect with a delay takes no click" {
   built = site_with_refresh(each("0; url=about.html", " .5,URL='about.html'", "3; about.html"))
   expect built.report() == [clean] and built.row("about.html") == (1, 0, 0)
 }
+
+// How a refresh's content may begin.
+table Start | text: Str   | is_delay: Bool {
+  zero      | "0"         | true
+  long      | "120"       | true
+  fraction  | "1.5"       | true
+  half      | ".5"        | true
+  dot       | "."         | true
+  nothing   | ""          | false
+  negative  | "-1"        | false
+  positive  | "+1"        | false
+  word      | "url"       | false
+  setting   | "max-age=0" | false
+  hard      | "\u{a0}0"   | false  // It isn't a space to a browser.
+}
+
+test "a redirect leads to its page exactly when it begins with a delay" (
+  start: Start,
+  spaces: [u8; 4],
+) {
+  gaps = spaces.map(choice => ["", " ", "\t\n\x0c"][Int(choice) % 3])
+  key = each("", "url{gaps[2]}={gaps[3]}", "URL=")
+  target = each("about.html", "'about.html'", "&quot;about.html&quot;")
+  built = site_with_refresh("{gaps[0]}{start.text}{each(";", ",", " ;")}{gaps[1]}{key}{target}")
+
+  expected: List<Text> = match (start.is_delay, key.is_empty()) {
+    (true, _) => ["about.html"]
+    (false, false) => ["browsers ignore a redirect with no delay"]
+    (false, true) => []
+  }
+
+  expect built.outcomes() == expected
+  expect built.links.all(link => link.reference.address == "about.html")
+  expect built.row("about.html").2 == if start.is_delay { some(0) } else { none }
+}

@@ -52,6 +52,8 @@ pub type Tag =
   | link_element
   | style
   | late_import
+  | redirect
+  | redirect_with_no_delay
 
 pub type Anchor = no_anchor | own | lost
 
@@ -126,6 +128,8 @@ fn Plan.text_of(self, name: Name) -> Text {
       :link_element => "<link href=\"{address}\">\n"
       :style => "<style>p \{ background: url(\"{address}\") }</style>\n"
       :late_import => "<style>p \{ } @import \"{address}\";</style>\n"
+      :redirect => "<meta http-equiv=refresh content=\"0; url={address}\">\n"
+      :redirect_with_no_delay => "<meta http-equiv=refresh content=\"url={address}\">\n"
     })
   }
 
@@ -197,6 +201,7 @@ pub type Outcome = works | needs_other_capitals | missing | unchecked
 
 pub fn Plan.outcome(self, link: Written) -> Outcome {
   if link.tag is :late_import { return :missing }
+  if link.tag is :redirect_with_no_delay and link.from.kind is :page { return :missing }
 
   has_host = link.spelling is :on_another_site | :on_private_network | :in_full
     | :in_full_beside_the_site | :on_old_host
@@ -252,7 +257,7 @@ pub fn Plan.clicks(self, on_laptop: Bool) -> List<Int?> {
   for _ in Name.all {
     for link in links {
       before = clicks[Int(link.from)] else continue
-      opens_pages = link.from.kind is :page and link.tag is :link | :frame | :lazy_frame
+      opens_pages = link.from.kind is :page and link.tag is :link | :frame | :lazy_frame | :redirect
       if @outcome(link).arrives(on_laptop) and (opens_pages or link.to.kind is not :page) {
         after = if opens_pages and link.tag is :link { before + 1 } else { before }
         clicks[Int(link.to)] = min(after, clicks[Int(link.to)] else after)
