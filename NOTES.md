@@ -28,7 +28,8 @@ published with it. For now rule 7 wins, and the screen says "Not saved:" and why
 13. The report has every problem of the site as it was last read, and no others.
 14. An earlier report is either replaced whole or left as it was.
 15. An `@import` that comes after or inside a rule with braces, in the same style sheet or `<style>`, is
-    never a step of a trail.
+    never a step of a trail. Nor is a redirect with no delay: one whose content doesn't begin with a digit
+    or a dot, after any spaces.
 
 ## Other rules
 - The folder is the top of the host, so `/a.html` is looked for there, unless `--at` gives a path.
@@ -44,8 +45,10 @@ published with it. For now rule 7 wins, and the screen says "Not saved:" and why
 - A `<base>` on localhost or a private network spoils each of its page's addresses that has no host.
 - A `url()` that has a space, a quote or a bracket inside, and no quotes around it, is a missing target
   even if the file is there, since browsers ignore it.
-- So is the `@import` of rule 15, even if it's on another site. That's the reason given, whatever else is
-  wrong with its address.
+- So is an `@import` or a redirect of rule 15, even to another site. That's the reason given, whatever
+  else is wrong with its address.
+- The address of a redirect with no delay is what follows its first `url=`, whatever comes before that.
+  With no `url=`, as in `content="no-cache"`, there's no link.
 - A folder's address leads to its index.html, or else its index.htm. Without `--bare-pages` no
   extension is guessed, so `about` doesn't find about.html.
 - With `--bare-pages`, an address that doesn't end in a slash finds the file of that very name, or else

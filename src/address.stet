@@ -18,6 +18,7 @@ pub table Flaw    | explanation: Str {
   no_host         | "doesn't begin with https:// and a host"
   unquoted        | "browsers ignore this url() unless it's in quotes"
   late_import     | "browsers ignore an @import after other rules"
+  no_delay        | "browsers ignore a redirect with no delay"
   leaves_folder   | "leaves the site's folder"
   other_base      | "its <base> is on another host"
   old_host        | "still points to an old host"
