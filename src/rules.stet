@@ -8,6 +8,7 @@ import ./folder { Source }
 import ./hosting { Hosting }
 import ./reference { Reference }
 import ./site { Link, Site, destination_of, paths_of, scan }
+import ./trails { Hop }
 
 // An address that no file's name matches exactly always gets its own file listed: under Capitals if
 // a name matches with capitals ignored, and otherwise under Missing.
@@ -120,6 +121,22 @@ pub proof fn a_fine_link_starts_at_its_file(
   }
 
   prove site.is_followed(link, sources, hosting)
+}
+
+// An address that browsers ignore, such as a late @import or a redirect with no delay, is never a
+// step of a trail, on a server or on a laptop.
+pub proof fn an_ignored_address_is_no_step(
+  sources: [Source],
+  home: Str,
+  hosting: Hosting,
+  built: Site,
+  trail: [Hop],
+  file: Size,
+  step: Hop,
+) {
+  require identical(built, Site.of(sources, home, hosting)) and trail.has(step)
+  require built.trails.leads_to(trail, file) or built.laptop_trails.leads_to(trail, file)
+  claim built.links.get(step.link) is some(link) and link.reference.handling is not :refused(_)
 }
 
 proof fn becomes_a_link(links: [Link], file: Size, found: Reference) {
