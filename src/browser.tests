@@ -167,3 +167,53 @@ test "a redirect leads to its page exactly when it begins with a delay" (
   expect built.links.all(link => link.reference.address == "about.html")
   expect built.row("about.html").2 == if start.is_delay { some(0) } else { none }
 }
+
+// `assets` is the folder that has the style sheet and the picture from before the <base>.
+fn site_with_late_base(assets: Str) -> Site {
+  page = """
+    <link rel=stylesheet href="style.css"><img data-src="p.png"><a href="b.html">b</a>
+    <base href="/">
+    <img src="logo.png">
+    """
+  site_of([
+    ("index.html", "<a href=docs/a.html>"),
+    ("docs/a.html", page),
+    ("b.html", ""),
+    ("logo.png", ""),
+    ("{assets}style.css", ""),
+    ("{assets}p.png", ""),
+  ])
+}
+
+test "a <base> moves the links before it, but not what was loaded before it" {
+  expect site_with_late_base(assets: "").report() == [
+    "Missing 1, Anchors 0, Capitals 0, Unreachable 2, Unread 0",
+    "docs/a.html",
+    "  Line 1: style.css → missing: docs/style.css",
+    "  Line 1: p.png → missing: docs/p.png",
+    "p.png",
+    no_links_here,
+    "style.css",
+    no_links_here,
+  ]
+  expect site_with_late_base(assets: "docs/").report() == [clean]
+}
+
+test "a <base> on localhost doesn't spoil what was loaded before it" {
+  page = """
+    <img src="a.png">
+    <a href="b.html">b</a>
+    <base href="http://localhost/">
+    <img src="a.png">
+    """
+  built = site_of([("index.html", page), ("a.png", ""), ("b.html", "")])
+  expect built.report() == [
+    "Missing 1, Anchors 0, Capitals 0, Unreachable 1, Unread 0",
+    "b.html",
+    no_links_here,
+    "index.html",
+    "  Line 2: b.html → only works on the author's computer",
+    "  Line 4: a.png → only works on the author's computer",
+  ]
+  expect built.row("a.png") == (1, 0, 0)
+}
