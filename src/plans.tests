@@ -57,7 +57,14 @@ pub type Tag =
 
 pub type Anchor = no_anchor | own | lost
 
-pub data Written { from: Name, to: Name, spelling: Spelling, tag: Tag, anchor: Anchor }
+pub data Written {
+  from: Name,
+  to: Name,
+  spelling: Spelling,
+  tag: Tag,
+  anchor: Anchor,
+  is_early: Bool = false,  // whether it comes before any <base>
+}
 
 // A page's <base> is the folder of the file `beside`.
 pub data Base { page: Name, beside: Name, host: BaseHost }
@@ -104,19 +111,13 @@ pub fn Plan.home_address(self) -> Text {
 fn Plan.text_of(self, name: Name) -> Text {
   if @unread == name { return "" }
 
-  var text = "", start = name.folders()
-  if name.kind is :page {
-    text.add("<p id={name.name}>\n")
-    if @bases.first_where(base => base.page == name) is some(base) {
-      text.add("<base href=\"{spell(base.beside, base.host.spelling, start, @serving.top)}\">\n")
-      start = base.beside.folders()
-    }
-  }
-
   // A picture gets its addresses too, which nothing should read.
-  for link in @written_in(name) {
+  var lines = List<Text>()
+  links = @written_in(name)
+  for link in links {
+    start = (@base_for(link)?.beside else name).folders()
     address = spell(link.to, link.spelling, start, @serving.top) + link.fragment()
-    text.add(match link.tag {
+    lines.push(match link.tag {
       :style if name.kind is :style_sheet => "@import \"{address}\";\n"
       :late_import if name.kind is :style_sheet => "p \{ } @import \"{address}\";\n"
       _ if name.kind is :style_sheet => "p \{ background: url('{address}') }\n"
@@ -133,12 +134,29 @@ fn Plan.text_of(self, name: Name) -> Text {
     })
   }
 
-  text
+  if name.kind is :page {
+    // It shares the line of the link after it.
+    if @bases.first_where(base => base.page == name) is some(base) {
+      href = spell(base.beside, base.host.spelling, name.folders(), @serving.top)
+      lines.insert(links.count(link => link.is_early), "<base href=\"{href}\">")
+    }
+
+    lines.insert(0, "<p id={name.name}>\n")
+  }
+
+  lines.join("")
+}
+
+// The <base> that a link's address is written from.
+fn Plan.base_for(self, link: Written) -> Base? {
+  if link.from.kind is not :page or (link.is_early and link.tag is not :link) { return none }
+  @bases.first_where(base => base.page == link.from)
 }
 
 // In a style sheet, only the links before its first rule can be imports that work.
 fn Plan.written_in(self, name: Name) -> List<Written> {
   var links = @links.filter(link => link.from == name), is_after_rule = false
+  links.sort_by(link => not link.is_early)
   for edit link in links {
     if link.tag is not :style { is_after_rule = true }
     if name.kind is :style_sheet and link.tag is :style and is_after_rule {
@@ -205,9 +223,7 @@ pub fn Plan.outcome(self, link: Written) -> Outcome {
 
   has_host = link.spelling is :on_another_site | :on_private_network | :in_full
     | :in_full_beside_the_site | :on_old_host
-  is_spoiled = @serving is not :unsaid
-    and link.from.kind is :page
-    and @bases.first_where(base => base.page == link.from)?.host == :another
+  is_spoiled = @serving is not :unsaid and @base_for(link)?.host == :another
   if is_spoiled and not has_host { :missing } else { @outcome_of(link.to, link.spelling, @serving) }
 }
 

@@ -63,9 +63,8 @@ fn planned_starts(plan: Plan) -> List<Text> {
     if plan.unread == name { below.push("  Not read: access is denied.\n") }
     if plan.clicks(on_laptop: false)[Int(name)] is none { below.push("  Unreachable") }
 
-    // Each link has a line to itself, after a page's anchor and its <base>.
-    has_base = plan.bases.any(base => base.page == name)
-    first_line = if name.kind is not :page { 1 } else if has_base { 3 } else { 2 }
+    // Each link has a line to itself, after a page's anchor.
+    first_line = if name.kind is :page { 2 } else { 1 }
     for at, link in plan.links_out(name) {
       if plan.outcome(link) is :missing | :needs_other_capitals or plan.lacks_anchor(link) {
         below.push("  Line {first_line + at}: ")
