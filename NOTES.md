@@ -30,10 +30,13 @@ published with it. For now rule 7 wins, and the screen says "Not saved:" and why
 15. An `@import` that comes after or inside a rule with braces, in the same style sheet or `<style>`, is
     never a step of a trail. Nor is a redirect with no delay: one whose content doesn't begin with a digit
     or a dot, after any spaces.
+16. A `<base>` never changes the verdict on an earlier address that takes no click.
 
 ## Other rules
 - The folder is the top of the host, so `/a.html` is looked for there, unless `--at` gives a path.
-- A page's `<base href>` is resolved from the page, and its other addresses from that, as in a browser.
+- A page's first `<base href>` is resolved from the page. It applies to every address after it, and to
+  the links, image maps and forms before it. Any other earlier address, lazy or not, is treated as if the
+  page had no `<base>`.
 - An address that climbs above the host's top with `..` is a missing target, even if it comes back. So
   is a `file:` address, a Windows path, a link to localhost, or a path with an escaped slash (%2F).
 - So is a web address that lacks its `//` or its host, such as `https:/example.org` or `example.org:8000`.
@@ -42,7 +45,7 @@ published with it. For now rule 7 wins, and the screen says "Not saved:" and why
   Capitals, a port and a dot at the end make no difference. No other host is private.
 - As in a browser, an escaped or wide dot in a host is a dot, and a lone number is an IPv4 address. So
   `http://134744072/` is a public host, and the slip `//2024/a.png` is reported as private.
-- A `<base>` on localhost or a private network spoils each of its page's addresses that has no host.
+- A `<base>` on localhost or a private network spoils each address that it applies to and that has no host.
 - A `url()` that has a space, a quote or a bracket inside, and no quotes around it, is a missing target
   even if the file is there, since browsers ignore it.
 - So is an `@import` or a redirect of rule 15, even to another site. That's the reason given, whatever
@@ -102,7 +105,8 @@ published with it. For now rule 7 wins, and the screen says "Not saved:" and why
   from the top of the host, or is under Missing if there's no such file. Any other file, missing or not,
   is shown by its path in the folder, which is also how `--home` names one.
 - A `<base>` on the site's host counts as in a browser, even outside the path. One on another public
-  host, port or scheme spoils its page's addresses that have no host: "its <base> is on another host".
+  host, port or scheme spoils the addresses that it applies to and that have no host: "its <base> is on
+  another host".
 - `--was` needs `--at`, and takes just a host, which can't match that of `--at`. An http:, https: or `//`
   address on it, with any port or path, "still points to an old host", even if that host is private. A
   `<base>` on it is treated as it would be without `--was`.

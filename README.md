@@ -58,7 +58,7 @@ through a symbolic link. The screen then says "Not saved:" and why.
 - `--at ADDRESS` is where the folder will be. A full address on that host and under that path is checked
   like any other link, with or without `www.`. In a subfolder, `/bakery/a.html` is the folder's a.html,
   and `/a.html` is under Missing, since it leaves the site's folder. So are the links that have no host
-  in a page whose `<base>` is on another host. `--home` is still named from the top of the folder.
+  and are resolved from a `<base>` on another host. `--home` is still named from the top of the folder.
 - `--was HOST` names a host that you built the site on, and that will be shut down. Links to it are
   under Missing. It needs `--at`, and may be given several times.
 - `--bare-pages` says that the host serves about.html at `about`.
@@ -95,8 +95,7 @@ rule here. Nor is it proved that a damaged file can't stop the program.
 
 Where an address leads:
 - Each address becomes exactly one link, and there are no others. It's resolved from its own file or
-  from that file's `<base>`. Unlike in a browser, that includes a style sheet or script that comes
-  before the `<base>`. A `url()` that lacks the quotes it needs goes under Missing instead.
+  from that file's `<base>`. One that was found to be ignored by browsers goes under Missing instead.
 - In a file with no `<base>`, a plain address is followed step by step from the file's own folder, or
   from the top of the host if it starts with `/`. Plain means only ASCII letters, digits and `- _ . /`,
   with no host.

@@ -23,6 +23,12 @@ pub fn scan(text: Str, syntax: Syntax = :html) -> Page {
     next_line = line + text.bytes[start..tokens.position].count(byte => byte == '\n')
     match token {
       :start(tag) => {
+        if tag.name == "base" {
+          // A style that hasn't ended still comes before the base.
+          page.add_style(style.take(), style_line)
+          if tag.get("href") is some(href) { page.add_base(href) }
+        }
+
         first_added = page.references.size
         page.add_tag(tag, line)
         if tag.name == "a" { open_link = page.first_click(first_added) }
@@ -105,8 +111,20 @@ fn Page.add_tag(edit self, tag: html.Tag, line: Int) {
     }
   }
 
-  if tag.name == "base" and @base is none { @base = tag.get("href") }
   if tag.name == "meta" { @add_meta(tag, line) }
+}
+
+// A browser fetches a file as it meets the tag, but follows a click once it has the whole page. So
+// of the addresses that came before the base, only those that take a click are resolved from it.
+fn Page.add_base(edit self, href: Str) {
+  if @base is not none { return }
+
+  @base = href
+  for edit earlier in @references {
+    if earlier.way is not :click and earlier.handling is :from_base {
+      earlier.handling = :from_own_file
+    }
+  }
 }
 
 fn Page.add_meta(edit self, tag: html.Tag, line: Int) {

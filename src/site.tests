@@ -14,10 +14,16 @@ test "a style sheet's addresses are resolved from it, and not from the page that
   expect site.targets() == [:exact(1), :missing("b.png"), :exact(2), :missing("css/c.png")]
 }
 
-test "a page's base applies to all of its addresses, and to no other file's" {
+test "a page's base applies to the addresses after it, and to no other file's" {
   site =
-    site_of([("a/index.html", "<link href=b.css><base href=../c/>"), ("c/b.css", "url(../a/)")])
+    site_of([("a/index.html", "<base href=../c/><link href=b.css>"), ("c/b.css", "url(../a/)")])
   expect site.targets() == [:exact(1), :exact(0)]
+}
+
+test "a base doesn't clear the flaw of an address before it that browsers ignore" {
+  page = "<meta http-equiv=refresh content=url=a><style>url(a a) \{} @import 'a';</style>"
+  expect site_of([("index.html", "{page}<base href=/>"), ("a", ""), ("a a", "")]).targets()
+    == [:flawed(:no_delay), :flawed(:unquoted), :flawed(:late_import)]
 }
 
 test "a base doesn't apply to an icon in the page itself" {
