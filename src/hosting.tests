@@ -139,6 +139,13 @@ test "a full address loads a picture or a style sheet, and a canonical one leads
   expect counts(files, at("https://bakery.example")) == [(0, 0), (1, 0), (1, 0), (1, 0), (1, none)]
 }
 
+test "a path that has a dot, or a slash after a page's ending, is still a folder's" {
+  (written, folder) = each(("v1.2", "v1.2"), ("old.html/", "old.html"))
+  page = "<a href='https://ann.example/{folder}/gone.html'>"
+  expect outcomes([("index.html", page)], at("https://ann.example/{written}"))
+    == ["missing: gone.html"]
+}
+
 test "another host, port or scheme is outside the site" {
   written = each(
     "https://shop.bakery.example/a.html",

@@ -165,11 +165,14 @@ test "a wrong address is a wrong command line, and the message says why" {
     ("--at https://bakery.example:8443/", "can't have a port"),
     ("--at http://localhost/", "needs a public host"),
     ("--at http://shop.test/", "needs a public host"),
+    ("--at https://bakery.example/index.html", "--at needs the folder's address, not a page's"),
+    ("--at https://ann.example/shop/Home.PHP", "--at needs the folder's address, not a page's"),
     ("--was old.example", "needs --at"),
     ("--at https://bakery.example --was https://old.example/", "takes just a host"),
     ("--at https://bakery.example --was www.bakery.example", "can't name the host of --at"),
   )
   Env.arguments = "site {options}".words().map(word => copy word)
+  Stdin.after(1s, "q")  // It would otherwise wait forever if the options were accepted.
   expect main() == 2 and Log.lines[0].contains(why)
 }
 
