@@ -94,6 +94,32 @@ test "any other --at is refused, with the reason" {
   expect refusal(written) == mistake
 }
 
+const page_endings = [
+  ".html", ".htm", ".xhtml", ".php", ".phtml", ".shtml", ".asp", ".aspx", ".jsp", ".cfm",
+]
+
+const other_endings = ["", ".css", ".2", "-php", ".php5", ".html.d"]
+
+test "--at is refused exactly when its path ends as a page's does" (
+  choice: u8,
+  capitals: [Bool; 8],
+  escapes: [Bool; 8],
+) {
+  endings = page_endings[..] + other_endings[..]
+  ending = endings[Int(choice) % endings.size]
+  var name = ""
+  for position, letter in ending.bytes {
+    byte = if capitals[position] { letter.upper_ascii() } else { letter }
+    name.add(if escapes[position] { "%{byte.hex(2)}" } else { "{Char(byte)}" })
+  }
+
+  written = "https://ann.example/{each("", "index", "shop/a", "old.html/a")}{name}"
+  expect (refusal(written + each("", " ")) is not none) == page_endings.has(ending)
+  expect refusal(written + each("/", "/.", "/a/..")) is none
+}
+
+expect refusal("https://ann.php") is none
+
 test "any text can be given as --at" (text: Str) {
   _ = refusal(each("", "https://", "https://a.org/") + text)
 }
