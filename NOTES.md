@@ -93,6 +93,8 @@ published with it. For now rule 7 wins, and the screen says "Not saved:" and why
 ## Other rules with `--at`
 - `--at` is http:// or https://, a public host and perhaps a path. Any other form, or a user, a port, a
   query or a #part, is a wrong command line. So is a path that has %2F or climbs above the host's top.
+- So is a path that ends in .html, .htm, .xhtml or an ending of rule 8, in any capitals, even if that's
+  escaped. With a slash at its end, it's a folder's.
 - Hosts match whatever their capitals, a last dot or a leading `www.`. http:, https: and `//` are alike,
   and so are no port, 80 and 443. A user before the host makes no difference to a link. Another
   subdomain, port or scheme is outside the site.

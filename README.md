@@ -59,6 +59,8 @@ through a symbolic link. The screen then says "Not saved:" and why.
   like any other link, with or without `www.`. In a subfolder, `/bakery/a.html` is the folder's a.html,
   and `/a.html` is under Missing, since it leaves the site's folder. So are the links that have no host
   and are resolved from a `<base>` on another host. `--home` is still named from the top of the folder.
+  A page's address, such as `https://bakery.example/index.html`, is refused. If a folder really has such
+  a name, end it with a slash.
 - `--was HOST` names a host that you built the site on, and that will be shut down. Links to it are
   under Missing. It needs `--at`, and may be given several times.
 - `--bare-pages` says that the host serves about.html at `about`.

@@ -31,6 +31,9 @@ fn is_built_by_server(path: Str) -> Bool {
   extension_of(path) is "php" | "phtml" | "shtml" | "asp" | "aspx" | "jsp" | "cfm"
 }
 
+// Whether it's named as a page, even one that a server builds.
+pub fn has_page_ending(path: Str) -> Bool { kind_of(path) is :page or is_built_by_server(path) }
+
 // Git's folder is worth knowing about before a handover, but its thousands of files aren't.
 fn is_git_folder(path: Str) -> Bool { path == ".git" or path.ends_with("/.git") }
 

@@ -3,6 +3,7 @@ import addr
 import url
 import ./address { Destination, Full, Place }
 import ./catalog { are_alike, letters, loosely }
+import ./folder { has_page_ending }
 
 pub data Hosting {
   live: Live? = none,
@@ -176,6 +177,7 @@ pub table Mistake | message: LogLine {
   no_host         | "--at needs a host after its //, such as bakery.example"
   private_host    | "--at needs a public host, and not localhost or one on a private network"
   bad_path        | "--at can't have a path that has %2F or climbs above the top"
+  names_a_page    | "--at needs the folder's address, not a page's"
   was_alone       | "--was needs --at"
   was_not_a_host  | "--was takes just a host, such as old.example, with no scheme, port or path"
   was_is_at       | "--was can't name the host of --at, even with or without www."
@@ -212,8 +214,11 @@ fn Live.read(written: Str) -> Live {
   if not address.is_public(host) { fail Mistake.private_host }
 
   full = address.split_full(written) else panic("it has a host")
-  :inside(top) = address.follow([], "{full.path}/") else fail Mistake.bad_path
-  Live { written, host: host_key(host), folders: top.folders.filter(name => not name.is_empty()) }
+  :inside(top) = address.follow([], full.path) else fail Mistake.bad_path
+  if has_page_ending(top.name) { fail Mistake.names_a_page }
+
+  folders = (top.folders + [top.name]).filter(name => not name.is_empty())
+  Live { written, host: host_key(host), folders }
 }
 
 // Returns none unless `written` is a host and nothing more. An IPv6 address loses its brackets.
