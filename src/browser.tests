@@ -279,3 +279,36 @@ test "nor does it apply to a style that hasn't ended when it comes" {
   (name, start) = each(("a.xhtml", ""), ("a.html", "<svg>"))
   expect outcomes_in_docs(name, "{start}<style>url(f)<base href='/'/></style>") == ["docs/f"]
 }
+
+test "a folder's address leads to its index.php, if it has no other index page" {
+  links = ["blog/", "blog#latest", "news/", "shop/", "pay/", "faq/"]
+  page = links.map(link => "<a href='{link}'>").join("\n")
+  built = site_of([
+    ("index.html", page),
+    ("blog/index.php", ""),
+    ("news/index.htm", ""),
+    ("news/index.php", ""),
+    ("shop/Index.php", ""),
+    ("pay/index.asp", ""),
+  ])
+  expect built.outcomes() == [
+    "blog/index.php",
+    "blog/index.php",
+    "news/index.htm",
+    "capitals differ from shop/Index.php",
+    "missing: pay/index.html",
+    "missing: faq/index.html",
+  ]
+  expect built.row("blog/index.php") == (2, 0, 1)
+  expect built.report()[0] == "Missing 1, Anchors 0, Capitals 1, Unreachable 3, Unread 4"
+}
+
+test "the home page may be index.php" {
+  built = site_of([("index.php", "")])
+  expect built.row("index.php") == (0, 0, 0)
+  expect built.report() == [
+    "Missing 0, Anchors 0, Capitals 0, Unreachable 0, Unread 1",
+    "index.php",
+    "  Not read: a server builds it, so its links aren't checked.",
+  ]
+}
