@@ -174,10 +174,14 @@ pub spec fn has_loosely(paths: [Text], names: [[u8]]) -> Bool {
 // added, but only on a host that has bare pages, and then a folder's index page.
 pub spec fn names_for(place: Place, has_bare_pages: Bool) -> [[u8]] {
   path = place.spelled()
-  index_pages = ["index.html".bytes, "index.htm".bytes]
-  if place.name.size == 0 { return [path + index_pages[0], path + index_pages[1]] }
+  if place.name.size == 0 { return index_pages_in(path) }
   files = if has_bare_pages { [path, path + ".html".bytes] } else { [path] }
-  files + [path + ['/'] + index_pages[0], path + ['/'] + index_pages[1]]
+  files + index_pages_in(path + ['/'])
+}
+
+// `folder` is empty or ends in a slash.
+pub spec fn index_pages_in(folder: [u8]) -> [[u8]] {
+  [folder + "index.html".bytes, folder + "index.htm".bytes, folder + "index.php".bytes]
 }
 
 // A name's characters, decomposed and then case-folded as the Unicode Standard defines those.

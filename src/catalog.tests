@@ -68,6 +68,23 @@ test "a folder's address leads to its index page" {
   expect locate(["docs/a.html"], "docs/") == :missing("docs/index.html")
 }
 
+test "a folder has three index pages, in order, and an exact one beats other capitals" (
+  is_there: [Bool; 9],
+) {
+  names = [
+    "index.html", "index.htm", "index.php", "Index.html", "index.HTM", "INDEX.php", "index.asp",
+    "index.xhtml", "default.html",
+  ]
+  (written, folder) = each(("/", ""), ("a/", "a/"), ("a", "a/"), ("a/b/..", "a/"))
+  present = List.filled_by(names.size, at => at).filter(at => is_there[at])
+  paths = present.map(at => folder + names[at])
+  expect locate(paths, written, has_bare_pages: each(false, true)) == match present.first() {
+    some(0..=2) => :exact(0)
+    some(3..=5) => :other_capitals(0)
+    else => :missing(if written == "a" { "a" } else { "{folder}index.html" })
+  }
+}
+
 test "a file isn't a folder, and no extension is guessed" {
   expect locate(["a.html"], each("a.html/", "a")) is :missing(_)
 }

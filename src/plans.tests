@@ -15,6 +15,7 @@ pub table Name | path: Str              | kind: Kind {
   print_css    | "docs/main.css"        | :style_sheet
   logo         | "docs/logo.png"        | :other
   offer        | "my menu/50%20 #1.png" | :other
+  shop         | "shop/index.php"       | :other
 }
 
 pub type Spelling =
