@@ -31,6 +31,8 @@ published with it. For now rule 7 wins, and the screen says "Not saved:" and why
     never a step of a trail. Nor is a redirect with no delay: one whose content doesn't begin with a digit
     or a dot, after any spaces.
 16. A `<base>` never changes the verdict on an earlier address that takes no click.
+17. An address in my site that ends in a slash is called fine only if that folder has an index.html,
+    index.htm or index.php of exactly that name.
 
 ## Other rules
 - The folder is the top of the host, so `/a.html` is looked for there, unless `--at` gives a path.
@@ -52,8 +54,10 @@ published with it. For now rule 7 wins, and the screen says "Not saved:" and why
   else is wrong with its address.
 - The address of a redirect with no delay is what follows its first `url=`, whatever comes before that.
   With no `url=`, as in `content="no-cache"`, there's no link.
-- A folder's address leads to its index.html, or else its index.htm. Without `--bare-pages` no
-  extension is guessed, so `about` doesn't find about.html.
+- A folder's address leads to its index.html, or else its index.htm, or else its index.php, and so does
+  the home page's. An exact name beats one with the wrong capitals. With none of them, an address that
+  ends in a slash is missing its index.html.
+- Without `--bare-pages` no extension is guessed, so `about` doesn't find about.html.
 - With `--bare-pages`, an address that doesn't end in a slash finds the file of that very name, or else
   that name with .html added, or else the folder's index page. An exact match among those beats one that
   ignores capitals. The address that `--home` gives is looked up in the same way.

@@ -75,6 +75,8 @@ place that isn't checked.
   other than a redirect, og:image and twitter:image. The #part of `icons.svg#cart` isn't checked.
 - A page is known by the end of its name. One with another ending, such as .cgi or .php5, or with
   none, is taken for a plain file, and isn't listed under Unread.
+- A folder's index page is its index.html, index.htm or index.php, in that order. No other name is tried,
+  so a link to a folder that has only an index.asp or a default.html is under Missing.
 - Links to other sites aren't tried. Without `--at`, a full address on the site's own host counts as
   one of them.
 - A host isn't matched with its xn-- spelling, so give `--at` and `--was` the one that your links use.

@@ -77,12 +77,15 @@ fn candidates(place: Place, has_bare_pages: Bool) -> List<Text> {
   claim result == names_for(place, has_bare_pages)
 
   path = place.path()
-  if place.name.is_empty() { return ["{path}index.html", "{path}index.htm"] }
-  if has_bare_pages {
-    return [path, "{path}.html", "{path}/index.html", "{path}/index.htm"]
+  if place.name.is_empty() {
+    return ["{path}index.html", "{path}index.htm", "{path}index.php"]
   }
 
-  [path, "{path}/index.html", "{path}/index.htm"]
+  if has_bare_pages {
+    return [path, "{path}.html", "{path}/index.html", "{path}/index.htm", "{path}/index.php"]
+  }
+
+  [path, "{path}/index.html", "{path}/index.htm", "{path}/index.php"]
 }
 
 pub fn Catalog.locate(self, destination: Destination, has_bare_pages: Bool) -> Target {
