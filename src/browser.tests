@@ -312,3 +312,19 @@ test "the home page may be index.php" {
     "  Not read: a server builds it, so its links aren't checked.",
   ]
 }
+
+test "an address in a @namespace or in a condition is no link" {
+  page = """
+    <style>@import url(b.css) supports(mask-image: url(test.svg));
+    @namespace svg url(http://www.w3.org/2000/svg); @namespace x url(mine);
+    @supports (mask-image: url(test.svg)) \{
+    p \{ mask-image: url(real.svg) } }</style>
+    """
+  built = site_of([("index.html", page), ("b.css", "")])
+  expect built.report() == [
+    "Missing 1, Anchors 0, Capitals 0, Unreachable 0, Unread 0",
+    "index.html",
+    "  Line 4: real.svg → missing: real.svg",
+  ]
+  expect built.row("index.html") == (0, 2, 0) and built.row("b.css") == (1, 0, 0)
+}
