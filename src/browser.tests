@@ -59,19 +59,20 @@ test "no comment, statement or other <style> makes an @import late" {
 fn Site.outcomes(self) -> List<Text> { @links.map(link => wording.outcome(self, link)) }
 
 // What may stand beside an @import. Some leave a rule open, so that the @import is inside it.
-table Css        | text: Str                         | has_braces: Bool {
-  comment        | `/* p { } */`                     | false
-  charset        | `@charset "{";`                   | false
-  layer_names    | `@layer a, b\{;`                  | false
-  braced_address | `@import url(#{); @import "#}";`  | false
-  style_rule     | `p { color: red }`                | true
-  empty_rule     | `p{}`                             | true
-  layer          | `@layer a { }`                    | true
-  font           | `@font-face { font-family: ";" }` | true
-  open_media     | `@media (width > 0) {`            | true
-  open_rule      | `p { color: red;`                 | true
-  open_supports  | `@supports (display: grid) {`     | true
-  open_bracket   | `p:not(.a { color: red }`         | true
+table Css        | text: Str                               | has_braces: Bool {
+  comment        | `/* p { } */`                           | false
+  charset        | `@charset "{";`                         | false
+  layer_names    | `@layer a, b\{;`                        | false
+  braced_address | `@import url(#{); @import "#}";`        | false
+  braced_query   | `@import "#" supports(--a: { b: c; });` | false
+  style_rule     | `p { color: red }`                      | true
+  empty_rule     | `p{}`                                   | true
+  layer          | `@layer a { }`                          | true
+  font           | `@font-face { font-family: ";" }`       | true
+  open_media     | `@media (width > 0) {`                  | true
+  open_rule      | `p { color: red;`                       | true
+  open_supports  | `@supports (display: grid) {`           | true
+  open_bracket   | `p:not(.a { color: red }`               | true
 }
 
 table Import | text: Str {

@@ -52,6 +52,7 @@ pub type Tag =
   | lazy_picture
   | link_element
   | style
+  | style_with_condition
   | late_import
   | redirect
   | redirect_with_no_delay
@@ -129,6 +130,8 @@ fn Plan.text_of(self, name: Name) -> Text {
       :lazy_picture => "<img data-src=\"{address}\">\n"
       :link_element => "<link href=\"{address}\">\n"
       :style => "<style>p \{ background: url(\"{address}\") }</style>\n"
+      :style_with_condition =>
+        "<style>@supports (mask: url(a)) \{ p \{ mask: url(\"{address}\") } }</style>\n"
       :late_import => "<style>p \{ } @import \"{address}\";</style>\n"
       :redirect => "<meta http-equiv=refresh content=\"0; url={address}\">\n"
       :redirect_with_no_delay => "<meta http-equiv=refresh content=\"url={address}\">\n"

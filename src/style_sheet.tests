@@ -37,6 +37,47 @@ test "comments, strings and other functions hold no addresses" {
   expect addresses(`fill: url(#shadow); background: url()`) == []
 }
 
+// Conditions, each with an address that isn't fetched. Some have marks that could seem to end one.
+table Condition | text: Str {
+  bare          | `(mask: url(no))`
+  quoted        | `(mask: URL( "no" ))`
+  unquoted      | `(mask: url(no no))`
+  image_set     | `(background: image-set("no" 1x, url(no) 2x))`
+  nested        | `(not ((a: b) or (mask: url(no))))`
+  data_address  | `(mask: url(data:a;{no))`
+  string        | `(content: ");{" url(no))`
+  comment       | `/* ); { */ (mask: url(no))`
+  escape        | `(a: \) \{ url(no))`
+  braces        | `(--a: { b: url(no); @c })`
+}
+
+// Each has just one address that's fetched, which is FILE.
+table Rule        | text: Str {
+  plain           | `p { mask: url(FILE) }`
+  supports        | `@supports CONDITION { p { mask: url(FILE) } }`
+  tight           | `@SUPPORTS/**/CONDITION{p{mask:image-set("FILE" 1x)}}`
+  nested          | `@media print { p { @supports not (CONDITION) { mask: url(FILE) } } }`
+  imported        | `@import url(FILE) supports(CONDITION);`
+  imported_layer  | `@import "FILE" layer(a) SUPPORTS(mask: url(no)) print;`
+  unended_import  | `@import "#" supports(CONDITION) @import "FILE";`
+  namespace       | `@namespace url(no); @NameSpace a url("no;"); a { mask: url(FILE) }`
+  unended_space   | `@namespace a url(no) p { mask: url(FILE) }`
+  only_looks_like | `.supports, .namespace { content: "@supports" /* @namespace */ url(FILE) }`
+}
+
+test "just the addresses that are fetched are found, each on its line" (
+  rules: List<(Rule, Condition, List<Condition>)>,
+) {
+  var css = ""
+  for at, (rule, first, others) in rules {
+    condition = first.text + others.map(other => " and {other.text}").join("")
+    css.add(rule.text.replace("CONDITION", condition).replace("FILE", "{at + 1}") + "\n")
+  }
+
+  expect references(css).map(found => (copy found.address, found.line))
+    == List.filled_by(rules.size, at => ("{at + 1}", at + 1))
+}
+
 test "what looks like a comment or a bracket can be part of an address" {
   expect addresses(`url(a/*b.png) url("c (1).png")`) == ["a/*b.png", "c (1).png"]
 }
@@ -60,7 +101,25 @@ test "each address has its line" {
 type Piece = syntax(u8) | other(Text)
 
 test "any text can be scanned" (pieces: List<Piece>) {
-  syntax = ["url(", ")", "\"", "'", "\\", "/*", "*/", "\n", "@import", "e9", "image-set("]
+  syntax = [
+    "url(",
+    ")",
+    "\"",
+    "'",
+    "\\",
+    "/*",
+    "*/",
+    "\n",
+    "@import",
+    "e9",
+    "image-set(",
+    "@supports",
+    "@namespace",
+    "supports(",
+    "(",
+    "\{",
+    ";",
+  ]
   var css = ""
   for piece in pieces {
     css.add(match piece {
