@@ -54,6 +54,9 @@ published with it. For now rule 7 wins, and the screen says "Not saved:" and why
   else is wrong with its address.
 - The address of a redirect with no delay is what follows its first `url=`, whatever comes before that.
   With no `url=`, as in `content="no-cache"`, there's no link.
+- An address in a `@namespace`, in the condition of an `@supports` or in the `supports()` of an `@import`
+  is no link, and isn't counted under Out. Those between the braces of an `@supports` are links. As in a
+  browser, a condition with a bracket that's never closed takes in the rest of its style sheet.
 - A folder's address leads to its index.html, or else its index.htm, or else its index.php, and so does
   the home page's. An exact name beats one with the wrong capitals. With none of them, an address that
   ends in a slash is missing its index.html.

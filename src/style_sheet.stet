@@ -1,29 +1,34 @@
-// Finds the addresses in CSS: those of url(), @import and image-set().
+// Finds the addresses in CSS: those of url(), @import and image-set(). One in a @namespace or in
+// a condition fetches nothing, and is left out.
 import ./reference { Handling, Reference }
 
 // `first_line` is the line of its file on which `css` begins.
 pub fn references(css: Str, first_line: Int = 1) -> List<Reference> {
   var found = List<Reference>(), scanner = Scanner { css: css.bytes, line: first_line }
   var functions = List<Text>()  // the name before each bracket that's still open
-  var previous_word = "", has_met_braces = false
+  var previous_word = "", is_in_import = false, has_met_braces = false
 
-  while scanner.skip_spaces_and_comments() is some(byte) {
+  while scanner.skip_spaces_and_comments() is not none {
     line = scanner.line
     var word = "", address: Text? = none, handling = Handling.from_base
-    if byte is '"' | '\'' {
-      text = scanner.read_string()
-      is_in_image_set = functions.last() is some(name) and name.ends_with("image-set")
-      if previous_word == "@import" or is_in_image_set { address = text }
-    } else if scanner.accept('@') {
-      word = "@" + scanner.read_while(is_word_byte).lower_ascii()
-    } else if is_word_byte(byte) {
-      word = scanner.read_while(is_word_byte).lower_ascii()
-      if word == "url" and scanner.accept('(') { (address, handling) = scanner.read_url() }
-    } else {
-      scanner.advance()
-      if byte == '(' { functions.push(previous_word) }
-      if byte == ')' { _ = functions.pop() }
-      if byte == '{' { has_met_braces = true }
+    match scanner.read_token() {
+      :string(text) => {
+        is_in_image_set = functions.last() is some(name) and name.ends_with("image-set")
+        if previous_word == "@import" or is_in_image_set { address = text }
+      }
+      :url(text, how) => (address, handling) = (text, how)
+      :word("@namespace" | "@supports") => scanner.skip_prelude()
+      :word("supports") if is_in_import and scanner.is_at("(") => scanner.skip_prelude()
+      :word(name) => {
+        word = name
+        if name == "@import" { is_in_import = true }
+      }
+      :mark(byte) => {
+        if byte == '(' { functions.push(previous_word) }
+        if byte == ')' { _ = functions.pop() }
+        if byte == '{' { has_met_braces = true }
+        if byte is ';' | '{' | '}' { is_in_import = false }
+      }
     }
 
     if address is some(written) and names_a_file(written) {
@@ -79,6 +84,34 @@ fn Scanner.skip_spaces_and_comments(edit self) -> u8? {
   @peek()
 }
 
+// A word is in small letters, with any @ before it.
+type Token = string(Text) | url(Text, Handling) | word(Text) | mark(u8)
+
+fn Scanner.read_token(edit self) -> Token {
+  byte = @peek() else panic("a token starts at a byte")
+  if byte is '"' | '\'' { return :string(@read_string()) }
+  if @accept('@') { return :word("@" + @read_while(is_word_byte).lower_ascii()) }
+  if is_word_byte(byte) {
+    word = @read_while(is_word_byte).lower_ascii()
+    return if word == "url" and @accept('(') { @read_url() } else { :word(word) }
+  }
+
+  @advance()
+  :mark(byte)
+}
+
+// Passes over the rest of an at-rule, up to its braces or its end. Nothing in brackets ends it.
+fn Scanner.skip_prelude(edit self) {
+  var open_brackets = 0
+  while @skip_spaces_and_comments() is some(byte) {
+    // An @ begins the next rule, after one that lacks its semicolon.
+    if open_brackets == 0 and byte is ';' | '{' | '}' | '@' { return }
+    if byte == '(' { open_brackets += 1 }
+    if byte == ')' and open_brackets > 0 { open_brackets -= 1 }
+    _ = @read_token()
+  }
+}
+
 // Reads as long as `keeps` holds, and decodes escapes.
 fn Scanner.read_while(edit self, keeps: fn(u8) -> Bool) -> Text {
   var text = List<u8>()
@@ -113,18 +146,18 @@ fn Scanner.read_string(edit self) -> Text {
 }
 
 // Reads what follows "url(".
-fn Scanner.read_url(edit self) -> (Text, Handling) {
+fn Scanner.read_url(edit self) -> Token {
   @skip_spaces()
   start = @at
   is_quoted = @peek() is some('"' | '\'')
   address = if is_quoted { @read_string() } else { @read_while(needs_no_quotes) }
   @skip_spaces()
-  if @accept(')') or is_quoted or @peek() is none { return (address, :from_base) }
+  if @accept(')') or is_quoted or @peek() is none { return :url(address, :from_base) }
 
   _ = @read_while(byte => byte != ')')
   written = @css[start..@at].trim().utf8_lossy()
   _ = @accept(')')
-  (written, :refused(:unquoted))
+  :url(written, :refused(:unquoted))
 }
 
 fn needs_no_quotes(byte: u8) -> Bool { byte is not 0..=' ' | '"' | '\'' | '(' | ')' | 0x7f }
