@@ -32,7 +32,7 @@ pub fn references(css: Str, first_line: Int = 1) -> List<Reference> {
     }
 
     if address is some(written) and names_a_file(written) {
-      if previous_word == "@import" and has_met_braces { handling = :refused(:late_import) }
+      if is_in_import and has_met_braces { handling = :refused(:late_import) }
       found.push(Reference { address: written, way: :resource, line, handling })
     }
 

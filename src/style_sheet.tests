@@ -10,6 +10,12 @@ test "@import takes a string or a url()" {
     == ["a.css", "b.css", "c.css"]
 }
 
+test "each address of a late @import is refused, and none after its end" {
+  css = `p {} @import url(a), url(b)` + each("; url(c)", " p \{ mask: url(c) }", "} url(c)")
+  expect references(css).map(found => found.handling)
+    == [:refused(:late_import), :refused(:late_import), :from_base]
+}
+
 // What may stand before and between a style sheet's @imports.
 table Filler | text: Str {
   space      | " "
