@@ -94,6 +94,15 @@ pub fn resolve(base: Destination, address: Str) -> Destination {
     result == base
   }
 
+  // An address that ends in a slash names a folder, and never a file.
+  claim if is_plain(address) and address.ends_with("/") and result is :inside(place) {
+    place.name.size == 0
+  } by {
+    last = address.size - 1
+    parts_join(address.bytes[..last], '/', [])
+    if last > 0 { parts_join(address.bytes[1..last], '/', []) }
+  }
+
   claim if result is :elsewhere and base is not :elsewhere { has_scheme_or_host(address) }
 
   written = without_spacing(address)

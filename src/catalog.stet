@@ -183,7 +183,7 @@ pub spec fn names_for(place: Place, has_bare_pages: Bool) -> [[u8]] {
 }
 
 // `folder` is empty or ends in a slash.
-pub spec fn index_pages_in(folder: [u8]) -> [[u8]] {
+spec fn index_pages_in(folder: [u8]) -> [[u8]] {
   [folder + "index.html".bytes, folder + "index.htm".bytes, folder + "index.php".bytes]
 }
 

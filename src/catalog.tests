@@ -117,3 +117,15 @@ test "an escaped slash names no file, even one that has %2F in its name" {
   expect locate(paths, each("a%2Fb.html", "a%2fb.html")) == :flawed(:escaped_slash)
   expect locate(paths, "a%252Fb.html") == :exact(0)
 }
+
+test "an address that ends in a slash is fine only with an index page of exactly that name" (
+  is_there: [Bool; 8],
+) {
+  names = [
+    "a", "a.html", "a.php", "a/.html", "a/Index.php", "a/index.php/", "index.php", "a/index.php",
+  ]
+  paths = List.filled_by(names.size, at => at).filter(at => is_there[at]).map(at => copy names[at])
+  written = each("a/", "/a//", "%61/", "./b/../a/?q#part", `a\`)
+  expect (locate(paths, written, has_bare_pages: each(false, true)) is :exact(_))
+    == paths.has("a/index.php")
+}

@@ -47,6 +47,11 @@ pub fn Hosting.resolve(self, base: Destination, written: Str) -> Destination {
     @serves(place, if result is :elsewhere { :flawed(:leaves_folder) } else { result })
   }
 
+  // An address that ends in a slash still names a folder.
+  claim if address.is_plain(written) and written.ends_with("/") and result is :inside(place) {
+    place.name.size == 0
+  }
+
   // Only an address that names a scheme or a host can go unchecked.
   claim if result is :elsewhere and base is not :elsewhere { address.has_scheme_or_host(written) }
 
