@@ -1,10 +1,5 @@
 # Notes
 
-## Open question
-Should s save when the program was started inside the site, as with `handover .`? The report belongs in
-the folder that I started from, but there it would change the site (rule 7), and be handed over and
-published with it. For now rule 7 wins, and the screen says "Not saved:" and why.
-
 ## Rules that must always hold
 1. An address is resolved from the file that contains it, so a style sheet's pictures are looked for
    from the style sheet, and not from the page that uses it.
