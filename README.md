@@ -33,6 +33,9 @@ Missing, Anchors and Capitals list the files that *contain* a bad link, since th
 edit. Unread lists what couldn't be checked. That includes the pages that a server builds, whose names
 end in .php, .phtml, .shtml, .asp, .aspx, .jsp or .cfm, in any capitals.
 
+Missing also has the addresses that browsers ignore, even if the file is there: an `@import` after other
+rules, a redirect with no delay, and a `url()` that lacks the quotes it needs.
+
 ## Save a report
 Press s to save handover-report.txt in the folder that you started the program from, in place of any
 earlier one. It covers the whole site as it was last read, whichever filter is chosen, so press r first
@@ -77,6 +80,8 @@ place that isn't checked.
   none, is taken for a plain file, and isn't listed under Unread.
 - A folder's index page is its index.html, index.htm or index.php, in that order. No other name is tried,
   so a link to a folder that has only an index.asp or a default.html is under Missing.
+- An `@import` is known to be ignored only if it comes after or inside a rule with braces. One that only
+  follows a `@namespace`, or is in a `style` attribute, counts as working.
 - Links to other sites aren't tried. Without `--at`, a full address on the site's own host counts as
   one of them.
 - A host isn't matched with its xn-- spelling, so give `--at` and `--was` the one that your links use.
@@ -99,7 +104,8 @@ rule here. Nor is it proved that a damaged file can't stop the program.
 
 Where an address leads:
 - Each address becomes exactly one link, and there are no others. It's resolved from its own file or
-  from that file's `<base>`. One that was found to be ignored by browsers goes under Missing instead.
+  from that file's `<base>`. One that's marked as ignored by browsers goes under Missing instead.
+  Marking those, and the ones that a `<base>` doesn't apply to, is only tested.
 - In a file with no `<base>`, a plain address is followed step by step from the file's own folder, or
   from the top of the host if it starts with `/`. Plain means only ASCII letters, digits and `- _ . /`,
   with no host.
@@ -115,11 +121,14 @@ Whether its file is there:
   symbolic link counts as a file, even if it leads nowhere.
 - Otherwise the link goes under Capitals if a name matches but for its capitals or how its accents are
   encoded, and under Missing if none does. Names are compared by the Unicode tables that come with Stet.
+- A plain address that ends in a slash is fine only if its folder has an index.html, index.htm or
+  index.php of exactly that name.
 - A link's anchor is looked for in the page that it leads to, if that page could be read.
 
 Trails:
 - A file is unreachable exactly when no trail leads to it from the home page. A link with the wrong
   capitals doesn't lead anywhere, and nor does loading an HTML page as a picture or in a `<link>`.
+- An address that's marked as ignored by browsers is never a step of a trail.
 - An opened file's trail leads there from the home page, and none has fewer clicks. An unreachable
   file gets the shortest trail that works if capitals are ignored, if there is one. That trail always
   has a link or a home page with the wrong capitals.
@@ -140,13 +149,14 @@ Lists and the report:
 - Reading the folder, and marking what couldn't be read or is built by a server. That includes a disk
   that fails partway.
 - Decoding HTML, XHTML and CSS, and finding the addresses and anchors in them. That includes which
-  addresses take a click, are loaded lazily, ignore a `<base>` or need quotes, and whether a `#part`
-  matches an anchor.
+  addresses take a click, are loaded lazily, ignore a `<base>` or need quotes, which imports are late,
+  which redirects have no delay, which `url()`s fetch nothing, and whether a `#part` matches an anchor.
 - Where an address leads if it isn't plain, as with an escape, a space, an accent, a query, a `#part` or
   a host, and where a `<base>` or the home page's address does. That includes which hosts are private.
   Short paths are compared with a URL library, written from a file, from the top and in full.
-- Reading `--at` and `--was`, and using them again after r. Finding an address's scheme, host and port,
-  and whether those match the site's or an old host. Which `<base>` is on another host.
+- Reading `--at` and `--was`, refusing a page's address, and using them again after r. Finding an
+  address's scheme, host and port, and whether those match the site's or an old host. Which `<base>` is
+  on another host.
 - The order of an opened file's links, and which of two trails with as many clicks is shown.
 - The keys, keeping your place in the list after r, and all that's drawn. That includes how a step of a
   trail is shortened. Control characters in names, addresses, a link's words and the command line are
@@ -155,8 +165,9 @@ Lists and the report:
   earlier report is replaced whole or left as it was, even if the disk or the power fails, the program
   is killed or two copies save at once.
 
-Generated sites have style sheets, pictures, lazy loading, folder addresses, bases, private hosts,
-escaped names, unread files, other home pages, subfolders, full addresses, old hosts and bare pages.
+Generated sites have style sheets, pictures, lazy loading, folder addresses, bases and links before them,
+private hosts, escaped names, unread files, other home pages, subfolders, full addresses, old hosts, bare
+pages, late imports, redirects with and without a delay, `@supports` conditions and a PHP folder.
 They're checked from their text to the screen, before and after r, against a plain model. It also says
 which files and lines their reports should name. A script opens a site of 5,000 pages in the built
 program, and saves a report of 250,000 problems.
