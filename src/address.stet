@@ -100,7 +100,6 @@ pub fn resolve(base: Destination, address: Str) -> Destination {
   } by {
     last = address.size - 1
     parts_join(address.bytes[..last], '/', [])
-    if last > 0 { parts_join(address.bytes[1..last], '/', []) }
   }
 
   claim if result is :elsewhere and base is not :elsewhere { has_scheme_or_host(address) }
