@@ -1,43 +1,20 @@
 // Small sites whose verdicts have to agree with what a visitor's browser does. Each is read from a
 // disk, as the program reads it.
-import io
-import system { FakeDisk }
-import ./folder
-import ./hosting { Hosting }
-import ./report
-import ./samples
+import ./samples { clean, from_disk, hosted_at, no_links_here, outcomes, report_lines, row }
 import ./site { Site }
-import ./wording
-
-with Fs, Disk, FileInfo, FileControl = FakeDisk.new()
-
-const clean = "Missing 0, Anchors 0, Capitals 0, Unreachable 0, Unread 0"
-const no_links_here = "  Unreachable: no other page or style sheet links here."
-
-// Takes each file's path and contents.
-fn site_of(files: [(Str, Str)], hosting: Hosting = Hosting {}) -> Site {
-  run_as_written()
-  io.remove_tree("site")
-  for (path, text) in files { Fs.write_file("site/{path}", text) }
-  Site.of(folder.read_all("site"), hosting: hosting)
-}
-
-fn Site.report(self) -> List<Text> { report.text(self).lines().map(line => copy line) }
-
-// A file's links in, its links out and its clicks from the home page.
-fn Site.row(self, path: Str) -> (Size, Size, Size?) {
-  file = @find(path) else panic("the site has it")
-  (@files[file].links_in.size, @files[file].links_out.size, @trails.clicks_to(file))
-}
 
 fn site_with_sheet(css: Str) -> Site {
-  site_of([("index.html", "<link rel=stylesheet href=a.css>"), ("a.css", css), ("b.css", "")])
+  Site.of(from_disk([
+    ("index.html", "<link rel=stylesheet href=a.css>"),
+    ("a.css", css),
+    ("b.css", ""),
+  ]))
 }
 
 test "an @import after a rule is reported and leads nowhere, wherever it points" {
   rule = `p { color: red }`
   imports = `@import "b.css";` + "\n@import url(https://fonts.example/f.css);"
-  expect site_with_sheet("{rule}\n{imports}").report() == [
+  expect report_lines(site_with_sheet("{rule}\n{imports}")) == [
     "Missing 1, Anchors 0, Capitals 0, Unreachable 1, Unread 0",
     "a.css",
     "  Line 2: b.css → browsers ignore an @import after other rules",
@@ -45,18 +22,15 @@ test "an @import after a rule is reported and leads nowhere, wherever it points"
     "b.css",
     no_links_here,
   ]
-  expect site_with_sheet("{imports}\n{rule}").report() == [clean]
+  expect report_lines(site_with_sheet("{imports}\n{rule}")) == [clean]
 }
 
 test "no comment, statement or other <style> makes an @import late" {
   page = `<style><!-- /* p { } */ @layer a, b; @import "b.css"; @import url(c.css); `
     + `p { color: red } --></style><style>@import "d.css";</style>`
-  built = site_of([("index.html", page), ("b.css", ""), ("c.css", ""), ("d.css", "")])
-  expect built.report() == [clean] and built.row("index.html") == (0, 3, 0)
+  built = Site.of(from_disk([("index.html", page), ("b.css", ""), ("c.css", ""), ("d.css", "")]))
+  expect report_lines(built) == [clean] and row(built, "index.html") == (0, 3, 0)
 }
-
-// What's said of each link.
-fn Site.outcomes(self) -> List<Text> { @links.map(link => wording.outcome(self, link)) }
 
 // What may stand beside an @import. Some leave a rule open, so that the @import is inside it.
 table Css        | text: Str                               | has_braces: Bool {
@@ -102,18 +76,18 @@ test "an @import leads to its file exactly when no rule with braces has begun be
   )
   built = Site.of(samples.sources(names.map(name => (name[..], "")) + [(home, text[..])]), home)
   expect built.links.size == pieces.size
-  for at, outcome in built.outcomes() {
+  for at, outcome in outcomes(built) {
     expect (outcome, built.trails.clicks_to(at)) == expected[at]
   }
 }
 
 fn site_with_refresh(content: Str) -> Site {
   page = "<meta http-equiv=\"refresh\" content=\"{content}\">"
-  site_of([("index.html", page), ("about.html", "")])
+  Site.of(from_disk([("index.html", page), ("about.html", "")]))
 }
 
 test "a redirect with no delay is reported, and leads nowhere" {
-  expect site_with_refresh(each("url=about.html", "; URL='about.html'")).report() == [
+  expect report_lines(site_with_refresh(each("url=about.html", "; URL='about.html'"))) == [
     "Missing 1, Anchors 0, Capitals 0, Unreachable 1, Unread 0",
     "about.html",
     no_links_here,
@@ -124,14 +98,14 @@ test "a redirect with no delay is reported, and leads nowhere" {
 
 test "a refresh with neither a delay nor a url= is no link" {
   built = site_with_refresh("no-cache")
-  expect built.report()
+  expect report_lines(built)
     == ["Missing 0, Anchors 0, Capitals 0, Unreachable 1, Unread 0", "about.html", no_links_here]
-  expect built.row("index.html") == (0, 0, 0)
+  expect row(built, "index.html") == (0, 0, 0)
 }
 
 test "a redirect with a delay takes no click" {
   built = site_with_refresh(each("0; url=about.html", " .5,URL='about.html'", "3; about.html"))
-  expect built.report() == [clean] and built.row("about.html") == (1, 0, 0)
+  expect report_lines(built) == [clean] and row(built, "about.html") == (1, 0, 0)
 }
 
 // How a refresh's content may begin.
@@ -164,9 +138,9 @@ test "a redirect leads to its page exactly when it begins with a delay" (
     (false, true) => []
   }
 
-  expect built.outcomes() == expected
+  expect outcomes(built) == expected
   expect built.links.all(link => link.reference.address == "about.html")
-  expect built.row("about.html").2 == if start.is_delay { some(0) } else { none }
+  expect row(built, "about.html").2 == if start.is_delay { some(0) } else { none }
 }
 
 // `assets` is the folder that has the style sheet and the picture from before the <base>.
@@ -176,18 +150,18 @@ fn site_with_late_base(assets: Str) -> Site {
     <base href="/">
     <img src="logo.png">
     """
-  site_of([
+  Site.of(from_disk([
     ("index.html", "<a href=docs/a.html>"),
     ("docs/a.html", page),
     ("b.html", ""),
     ("logo.png", ""),
     ("{assets}style.css", ""),
     ("{assets}p.png", ""),
-  ])
+  ]))
 }
 
 test "a <base> moves the links before it, but not what was loaded before it" {
-  expect site_with_late_base(assets: "").report() == [
+  expect report_lines(site_with_late_base(assets: "")) == [
     "Missing 1, Anchors 0, Capitals 0, Unreachable 2, Unread 0",
     "docs/a.html",
     "  Line 1: style.css → missing: docs/style.css",
@@ -197,7 +171,7 @@ test "a <base> moves the links before it, but not what was loaded before it" {
     "style.css",
     no_links_here,
   ]
-  expect site_with_late_base(assets: "docs/").report() == [clean]
+  expect report_lines(site_with_late_base(assets: "docs/")) == [clean]
 }
 
 test "a <base> on localhost doesn't spoil what was loaded before it" {
@@ -207,8 +181,8 @@ test "a <base> on localhost doesn't spoil what was loaded before it" {
     <base href="http://localhost/">
     <img src="a.png">
     """
-  built = site_of([("index.html", page), ("a.png", ""), ("b.html", "")])
-  expect built.report() == [
+  built = Site.of(from_disk([("index.html", page), ("a.png", ""), ("b.html", "")]))
+  expect report_lines(built) == [
     "Missing 1, Anchors 0, Capitals 0, Unreachable 1, Unread 0",
     "b.html",
     no_links_here,
@@ -216,7 +190,7 @@ test "a <base> on localhost doesn't spoil what was loaded before it" {
     "  Line 2: b.html → only works on the author's computer",
     "  Line 4: a.png → only works on the author's computer",
   ]
-  expect built.row("a.png") == (1, 0, 0)
+  expect row(built, "a.png") == (1, 0, 0)
 }
 
 // The places in which a page can name the file f.
@@ -255,12 +229,8 @@ table Base  | href: Str                  | outcome: Str {
 fn text_of(places: [Use]) -> Text { places.map(place => place.text).join("") }
 
 fn outcomes_in_docs(name: Str, page: Str) -> List<Text> {
-  built = site_of([("docs/{name}", page), ("docs/f", ""), ("f", "")], at("https://ann.example"))
-  built.outcomes()
-}
-
-fn at(written: Str) -> Hosting {
-  Hosting.read(written) catch _ { panic("it's valid") }
+  sources = from_disk([("docs/{name}", page), ("docs/f", ""), ("f", "")])
+  outcomes(Site.of(sources, hosting: hosted_at("https://ann.example")))
 }
 
 test "a <base> applies to all that's after it, and before it only to what takes a click" (
@@ -284,15 +254,15 @@ test "nor does it apply to a style that hasn't ended when it comes" {
 test "a folder's address leads to its index.php, if it has no other index page" {
   links = ["blog/", "blog#latest", "news/", "shop/", "pay/", "faq/"]
   page = links.map(link => "<a href='{link}'>").join("\n")
-  built = site_of([
+  built = Site.of(from_disk([
     ("index.html", page),
     ("blog/index.php", ""),
     ("news/index.htm", ""),
     ("news/index.php", ""),
     ("shop/Index.php", ""),
     ("pay/index.asp", ""),
-  ])
-  expect built.outcomes() == [
+  ]))
+  expect outcomes(built) == [
     "blog/index.php",
     "blog/index.php",
     "news/index.htm",
@@ -300,14 +270,14 @@ test "a folder's address leads to its index.php, if it has no other index page" 
     "missing: pay/index.html",
     "missing: faq/index.html",
   ]
-  expect built.row("blog/index.php") == (2, 0, 1)
-  expect built.report()[0] == "Missing 1, Anchors 0, Capitals 1, Unreachable 3, Unread 4"
+  expect row(built, "blog/index.php") == (2, 0, 1)
+  expect report_lines(built)[0] == "Missing 1, Anchors 0, Capitals 1, Unreachable 3, Unread 4"
 }
 
 test "the home page may be index.php" {
-  built = site_of([("index.php", "")])
-  expect built.row("index.php") == (0, 0, 0)
-  expect built.report() == [
+  built = Site.of(from_disk([("index.php", "")]))
+  expect row(built, "index.php") == (0, 0, 0)
+  expect report_lines(built) == [
     "Missing 0, Anchors 0, Capitals 0, Unreachable 0, Unread 1",
     "index.php",
     "  Not read: a server builds it, so its links aren't checked.",
@@ -321,11 +291,11 @@ test "an address in a @namespace or in a condition is no link" {
     @supports (mask-image: url(test.svg)) \{
     p \{ mask-image: url(real.svg) } }</style>
     """
-  built = site_of([("index.html", page), ("b.css", "")])
-  expect built.report() == [
+  built = Site.of(from_disk([("index.html", page), ("b.css", "")]))
+  expect report_lines(built) == [
     "Missing 1, Anchors 0, Capitals 0, Unreachable 0, Unread 0",
     "index.html",
     "  Line 4: real.svg → missing: real.svg",
   ]
-  expect built.row("index.html") == (0, 2, 0) and built.row("b.css") == (1, 0, 0)
+  expect row(built, "index.html") == (0, 2, 0) and row(built, "b.css") == (1, 0, 0)
 }

@@ -1,12 +1,6 @@
-import ./samples
+import ./samples { hosted_at, outcomes, site_of }
 import ./site { Site }
 import ./wording
-
-// What's said of each link.
-fn outcomes(files: [(Str, Str)], hosting: Hosting) -> List<Text> {
-  built = Site.of(samples.sources(files), hosting: hosting)
-  built.links.map(link => wording.outcome(built, link))
-}
 
 test "bare pages are found only if the host has them" {
   (address, with_bare_pages, without) = each(
@@ -29,17 +23,13 @@ test "bare pages are found only if the host has them" {
     ("notes", ""),
     ("notes.html", ""),
   ]
-  expect outcomes(files, Hosting { has_bare_pages: true }) == [with_bare_pages]
-  expect outcomes(files, Hosting {}) == [without]
+  expect outcomes(site_of(files, Hosting { has_bare_pages: true })) == [with_bare_pages]
+  expect outcomes(site_of(files, Hosting {})) == [without]
 }
 
 test "the home page may be a bare page" {
   sources = samples.sources([("start.html", "")])
   expect Site.of(sources, "start", Hosting { has_bare_pages: true }).home == :exact(0)
-}
-
-fn at(written: Str, was: [Text] = []) -> Hosting {
-  Hosting.read(written, was) catch _ { panic("it's valid") }
 }
 
 test "--at is a web address, with or without a path or a last slash" {
@@ -56,7 +46,7 @@ test "--at is a web address, with or without a path or a last slash" {
     ("//my%20sites/./old/../bakery", "my sites|bakery"),
     ("/@ann:1", "@ann:1"),
   )
-  expect at(start + path + each("", "/")).live?.folders.join("|") == folders
+  expect hosted_at(start + path + each("", "/")).live?.folders.join("|") == folders
 }
 
 fn refusal(written: Str?, was: [Text] = []) -> Mistake? {
@@ -125,12 +115,10 @@ test "any text can be given as --at" (text: Str) {
 }
 
 // Each file's links in, and its clicks from the home page.
-fn counts(files: [(Str, Str)], hosting: Hosting) -> List<(Size, Size?)> {
-  built = Site.of(samples.sources(files), hosting: hosting)
-  List.filled_by(
-    files.size,
-    file => (built.files[file].links_in.size, built.trails.clicks_to(file)),
-  )
+fn ways_in(built: Site) -> List<(Size, Size?)> {
+  built.files
+    .map(file => samples.row(built, file.path))
+    .map(((links_in, _, clicks)) => (links_in, clicks))
 }
 
 const outside = "outside the site, not checked"
@@ -142,11 +130,11 @@ test "a full address on the site's host is checked like any other link" {
     <a href="//bakery.example/Menu.html">
     """
   files: List<(Str, Str)> = [("index.html", page), ("about.html", ""), ("menu.html", "")]
-  expect outcomes(files, at("https://bakery.example"))
+  expect outcomes(site_of(files, hosted_at("https://bakery.example")))
     == ["no #team in about.html", "missing: gone.html", "capitals differ from menu.html"]
-  expect counts(files, at("https://bakery.example")) == [(0, 0), (1, 1), (1, none)]
-  expect outcomes(files, Hosting {}) == [outside, outside, outside]
-  expect counts(files, Hosting {}) == [(0, 0), (0, none), (0, none)]
+  expect ways_in(site_of(files, hosted_at("https://bakery.example"))) == [(0, 0), (1, 1), (1, none)]
+  expect outcomes(site_of(files, Hosting {})) == [outside, outside, outside]
+  expect ways_in(site_of(files, Hosting {})) == [(0, 0), (0, none), (0, none)]
 }
 
 test "a full address loads a picture or a style sheet, and a canonical one leads to no page" {
@@ -162,13 +150,14 @@ test "a full address loads a picture or a style sheet, and a canonical one leads
     ("img/card.png", ""),
     ("old.html", ""),
   ]
-  expect counts(files, at("https://bakery.example")) == [(0, 0), (1, 0), (1, 0), (1, 0), (1, none)]
+  expect ways_in(site_of(files, hosted_at("https://bakery.example")))
+    == [(0, 0), (1, 0), (1, 0), (1, 0), (1, none)]
 }
 
 test "a path that has a dot, or a slash after a page's ending, is still a folder's" {
   (written, folder) = each(("v1.2", "v1.2"), ("old.html/", "old.html"))
   page = "<a href='https://ann.example/{folder}/gone.html'>"
-  expect outcomes([("index.html", page)], at("https://ann.example/{written}"))
+  expect outcomes(site_of([("index.html", page)], hosted_at("https://ann.example/{written}")))
     == ["missing: gone.html"]
 }
 
@@ -189,8 +178,8 @@ test "another host, port or scheme is outside the site" {
   )
   page = "<a href='{written}'>"
   files: List<(Str, Str)> = [("index.html", page), ("a.html", "")]
-  expect outcomes(files, at("https://bakery.example")) == [outside]
-  expect counts(files, at("https://bakery.example")) == [(0, 0), (0, none)]
+  expect outcomes(site_of(files, hosted_at("https://bakery.example"))) == [outside]
+  expect ways_in(site_of(files, hosted_at("https://bakery.example"))) == [(0, 0), (0, none)]
 }
 
 test "a host matches however either side spells it" {
@@ -200,7 +189,7 @@ test "a host matches however either side spells it" {
     "ba\u{308}cker%2eexample",
     "www。bäcker．example",
   ]
-  hosting = at("http://{each(spellings)}")
+  hosting = hosted_at("http://{each(spellings)}")
   for start in ["//", "http://", " HTTPS://ann:pass@"] {
     for host in spellings {
       for port in ["", ":", ":80", ":443", ":0443"] {
@@ -214,22 +203,22 @@ test "a host matches however either side spells it" {
 // What's said of a link in docs/b.html, which comes after the tags in `before`.
 fn from_docs(
   written: Str,
-  hosting: Hosting = at("https://ann.example/bakery/"),
+  hosting: Hosting = hosted_at("https://ann.example/bakery/"),
   before: Str = "",
 ) -> Text {
   page = "{before}<a href='{written}'>"
-  copy outcomes([("index.html", ""), ("a.html", ""), ("docs/b.html", page)], hosting)[0]
+  copy outcomes(site_of([("index.html", ""), ("a.html", ""), ("docs/b.html", page)], hosting))[0]
 }
 
 test "an IPv6 host has a port only after its bracket" {
-  hosting = at("https://[2001:db8::1]")
+  hosting = hosted_at("https://[2001:db8::1]")
   expect from_docs(each("//[2001:DB8::1]/a.html", "//[2001:db8::1]:443/a.html"), hosting)
     == "a.html"
   expect from_docs("//[2001:db8::1]:1/a.html", hosting) == outside
 }
 
 test "a private host is never the site's own" {
-  expect from_docs("http://shop/a.html", at("https://www.shop"))
+  expect from_docs("http://shop/a.html", hosted_at("https://www.shop"))
     == "only works on a private network"
 }
 
@@ -272,7 +261,7 @@ test "a full address outside the path is a neighbor's, whatever else it has" {
 }
 
 test "a path of several names has to match in each" {
-  hosting = at("https://ann.example/my%20sites/bakery")
+  hosting = hosted_at("https://ann.example/my%20sites/bakery")
   expect from_docs(each("/my sites/bakery/a.html", "../../../my%20sites/bakery/a.html"), hosting)
     == "a.html"
   expect from_docs(
@@ -283,14 +272,19 @@ test "a path of several names has to match in each" {
 
 test "the folder's own address is its index page, and never a bare page" {
   files: List<(Str, Str)> = [("index.html", "<a href=/bakery>"), ("bakery.html", ""), (".html", "")]
-  expect outcomes(files, Hosting { ..at("https://ann.example/bakery"), has_bare_pages: true })
-    == ["index.html"]
+  expect outcomes(site_of(files, Hosting {
+    ..hosted_at("https://ann.example/bakery"),
+    has_bare_pages: true,
+  })) == ["index.html"]
 }
 
 test "the home page is still named from the top of the folder" {
   sources = samples.sources([("index.html", ""), ("start.html", "")])
-  expect Site.of(sources, each("start.html", "/start.html"), at("https://ann.example/bakery")).home
-    == :exact(1)
+  expect Site.of(
+    sources,
+    each("start.html", "/start.html"),
+    hosted_at("https://ann.example/bakery"),
+  ).home == :exact(1)
 }
 
 test "a path with the wrong capitals is reported, with its right spelling" {
@@ -307,13 +301,13 @@ test "the path is shown only if it's what is wrong" {
 }
 
 test "so is a path that differs in how its accents are encoded" {
-  expect from_docs("/sites/cafe%CC%81/a.html", at("https://ann.example/sites/café"))
+  expect from_docs("/sites/cafe%CC%81/a.html", hosted_at("https://ann.example/sites/café"))
     == "capitals or accent encodings differ from /sites/café/a.html"
 }
 
 test "a path with the wrong capitals leads to its file only on a laptop" {
   sources = samples.sources([("index.html", "<a href=/Bakery/a.html>"), ("a.html", "")])
-  built = Site.of(sources, hosting: at("https://ann.example/bakery"))
+  built = Site.of(sources, hosting: hosted_at("https://ann.example/bakery"))
   expect built.trails.clicks_to(1) is none and built.laptop_trails.clicks_to(1) == 1
   expect wording.step(built, built.links[0], 60).ends_with("capitals differ from /bakery/a.html")
   expect wording.step(built, built.links[0], 50).ends_with("capitals differ from …akery/a.html")
@@ -351,7 +345,8 @@ test "any other base does what it does without --at" {
   expect after_base("mailto:ann", "../a.html") == "a.html"
 
   page = `<base href="https://staging.example/"><svg><symbol id=icon /><use href="#icon"/></svg>`
-  expect outcomes([("docs/b.html", page)], at("https://ann.example/bakery")) == ["docs/b.html"]
+  expect outcomes(site_of([("docs/b.html", page)], hosted_at("https://ann.example/bakery")))
+    == ["docs/b.html"]
 }
 
 const old_host = "still points to an old host"
@@ -362,9 +357,9 @@ test "a link to an old host is reported, and leads to no file" {
     <img src="//WWW.old.example:8080/p.png">
     """
   files: List<(Str, Str)> = [("index.html", page), ("a.html", ""), ("p.png", "")]
-  hosting = at("https://bakery.example/", was: ["staging.ann.example", "old.example"])
-  expect outcomes(files, hosting) == [old_host, outside, old_host]
-  expect counts(files, hosting) == [(0, 0), (0, none), (0, none)]
+  hosting = hosted_at("https://bakery.example/", was: ["staging.ann.example", "old.example"])
+  expect outcomes(site_of(files, hosting)) == [old_host, outside, old_host]
+  expect ways_in(site_of(files, hosting)) == [(0, 0), (0, none), (0, none)]
 }
 
 test "any host can be an old one, but only in a web address" {
@@ -374,7 +369,7 @@ test "any host can be an old one, but only in a web address" {
     ("shop.test", "shop.test"),
     ("localhost", "localhost"),
   )
-  hosting = at("https://ann.example/bakery", was: [was])
+  hosting = hosted_at("https://ann.example/bakery", was: [was])
   for ending in ["", ":8000", "/../a%2Fb#c"] {
     expect from_docs("http://{host}{ending}", hosting) == old_host
   }
@@ -401,7 +396,7 @@ test "--was takes just a host, and not that of --at" {
 }
 
 test "short paths lead where the url library says, from a file, from the top or in full" {
-  hosting = at("https://ann.example/x/bakery")
+  hosting = hosted_at("https://ann.example/x/bakery")
   base = hosting.base_of("d/page.html", none)
   steps = ["a", "bakery", "Bakery", "x", ".", "..", "%2e%2e"]
   for first in steps {
@@ -445,7 +440,7 @@ test "an address with no scheme or host is never outside the site" (
   base: List<u8>,
   path: List<u8>,
 ) {
-  hosting = at("https://ann.example/bakery")
+  hosting = hosted_at("https://ann.example/bakery")
   from =
     hosting.base_of("d/page.html", each("", "//ann.example/", "//other.example/") + pieced(base))
   written = each("./", "/./", "../../", "?", "#") + pieced(path)
@@ -455,7 +450,7 @@ test "an address with no scheme or host is never outside the site" (
 test "any path gets the same verdict in full as from the top, unless it's a neighbor's" (
   path: List<u8>,
 ) {
-  hosting = at(each("https://ann.example", "https://ann.example/bakery"))
+  hosting = hosted_at(each("https://ann.example", "https://ann.example/bakery"))
   base = hosting.base_of("d/page.html", none)
   written = each("/./", "/bakery/") + pieced(path)
   from_top = hosting.resolve(base, written)

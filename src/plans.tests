@@ -3,6 +3,8 @@
 import unicode
 import ./folder { Kind, Source }
 import ./hosting { Hosting }
+import ./samples
+import ./site { Site }
 
 pub table Name | path: Str              | kind: Kind {
   index        | "index.html"           | :page
@@ -87,16 +89,15 @@ pub data Plan {
   has_bare_pages: Bool,
 }
 
-pub fn Plan.hosting(self) -> Hosting {
+fn Plan.hosting(self) -> Hosting {
   if @serving is :unsaid { return Hosting { has_bare_pages: @has_bare_pages } }
-  Hosting.read("https://ann.example/{@serving.top}", ["old.example"], @has_bare_pages) catch _ {
-    panic("it's valid")
-  }
+  hosting = samples.hosted_at("https://ann.example/{@serving.top}", ["old.example"])
+  Hosting { ..hosting, has_bare_pages: @has_bare_pages }
 }
 
 pub fn Plan.files(self) -> List<Name> { Name.all.filter(name => not @absent.has(name)) }
 
-pub fn Plan.sources(self) -> List<Source> {
+fn Plan.sources(self) -> List<Source> {
   @files().map(name => Source {
     path: name.path,
     kind: name.kind,
@@ -105,10 +106,12 @@ pub fn Plan.sources(self) -> List<Source> {
   })
 }
 
-pub fn Plan.home_address(self) -> Text {
+fn Plan.home_address(self) -> Text {
   (name, spelling) = @home else return "/"
   spell(name, spelling, [], top: "")
 }
+
+pub fn Plan.site(self) -> Site { Site.of(@sources(), @home_address(), @hosting()) }
 
 fn Plan.text_of(self, name: Name) -> Text {
   if @unread == name { return "" }

@@ -23,7 +23,7 @@ test "each file that has a problem is listed, with its problems below it" {
 }
 
 test "the counts are of files, and a problem that's there twice is listed twice" {
-  expect text(Site.of(samples.sources([("index.html", "<a href=a><a href=a>")]))).lines() == [
+  expect text(samples.site_of([("index.html", "<a href=a><a href=a>")])).lines() == [
     "Missing 1, Anchors 0, Capitals 0, Unreachable 0, Unread 0",
     "index.html",
     "  Line 1: a → missing: a",
@@ -78,7 +78,7 @@ fn planned_starts(plan: Plan) -> List<Text> {
 }
 
 test "a generated site's report has the problems that were planned, and no others" (plan: Plan) {
-  site = Site.of(plan.sources(), plan.home_address(), plan.hosting())
+  site = plan.site()
   var counted = List<Text>()
   for at, title in ["Missing", "Anchors", "Capitals", "Unreachable", "Unread"] {
     counted.push("{title} {plan.files().count(name => plan.filters(name)[at + 1])}")

@@ -10,7 +10,7 @@ fn outcome_of(link: Link) -> Outcome {
 }
 
 fn expect_site_of(plan: Plan) {
-  built = Site.of(plan.sources(), plan.home_address(), plan.hosting())
+  built = plan.site()
   files = plan.files()
   clicks = plan.clicks(on_laptop: false)
   laptop_clicks = plan.clicks(on_laptop: true)

@@ -1,5 +1,11 @@
-// Sites for tests, which need no disk.
+// Helpers that make sites for tests, and say what was found in them.
+import system { FakeDisk }
+import ./catalog { Target }
 import ./folder { Source }
+import ./hosting { Hosting }
+import ./report
+import ./site { Site }
+import ./wording
 
 // Takes each file's path and contents.
 pub fn sources(files: [(Str, Str)]) -> List<Source> {
@@ -8,6 +14,24 @@ pub fn sources(files: [(Str, Str)]) -> List<Source> {
     kind: folder.kind_of(path),
     contents: copy text.bytes,
   })
+}
+
+// Like `sources`, but the files are read back from a disk as the program reads them. So they're
+// sorted by path, and a page that a server builds is marked as unread.
+pub fn from_disk(files: [(Str, Str)]) -> List<Source> {
+  run_as_written()
+  var disk = FakeDisk.new()
+  for (path, text) in files { disk.files["site/{path}"] = copy text.bytes }
+  with Fs, Disk, FileInfo, FileControl = take disk { folder.read_all("site") }
+}
+
+pub fn site_of(files: [(Str, Str)], hosting: Hosting = Hosting {}) -> Site {
+  Site.of(sources(files), hosting: hosting)
+}
+
+// What --at and --was give.
+pub fn hosted_at(written: Str, was: [Text] = []) -> Hosting {
+  Hosting.read(written, was) catch _ { panic("it's valid") }
 }
 
 // A site with one of each problem.
@@ -23,3 +47,20 @@ pub fn bakery() -> List<Source> {
     ("old/b.html", `<a href=a.html><a href=/>`),
   ])
 }
+
+pub fn targets(site: Site) -> List<Target> { site.links.map(link => copy link.target) }
+
+// What's said of each link.
+pub fn outcomes(site: Site) -> List<Text> { site.links.map(link => wording.outcome(site, link)) }
+
+// A file's links in, its links out and its clicks from the home page.
+pub fn row(site: Site, path: Str) -> (Size, Size, Size?) {
+  file = site.find(path) else panic("the site has it")
+  (site.files[file].links_in.size, site.files[file].links_out.size, site.trails.clicks_to(file))
+}
+
+pub fn report_lines(site: Site) -> List<Text> { report.text(site).lines().map(line => copy line) }
+
+// Lines that many reports have.
+pub const clean = "Missing 0, Anchors 0, Capitals 0, Unreachable 0, Unread 0"
+pub const no_links_here = "  Unreachable: no other page or style sheet links here."

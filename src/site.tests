@@ -1,8 +1,4 @@
-import ./samples
-
-fn site_of(files: [(Str, Str)]) -> Site { Site.of(samples.sources(files)) }
-
-fn Site.targets(self) -> List<Target> { @links.map(link => copy link.target) }
+import ./samples { site_of, targets }
 
 test "a style sheet's addresses are resolved from it, and not from the page that uses it" {
   site = site_of([
@@ -11,18 +7,18 @@ test "a style sheet's addresses are resolved from it, and not from the page that
     ("css/b.png", ""),
     ("c.png", ""),
   ])
-  expect site.targets() == [:exact(1), :missing("b.png"), :exact(2), :missing("css/c.png")]
+  expect targets(site) == [:exact(1), :missing("b.png"), :exact(2), :missing("css/c.png")]
 }
 
 test "a page's base applies to the addresses after it, and to no other file's" {
   site =
     site_of([("a/index.html", "<base href=../c/><link href=b.css>"), ("c/b.css", "url(../a/)")])
-  expect site.targets() == [:exact(1), :exact(0)]
+  expect targets(site) == [:exact(1), :exact(0)]
 }
 
 test "a base doesn't clear the flaw of an address before it that browsers ignore" {
   page = "<meta http-equiv=refresh content=url=a><style>url(a a) \{} @import 'a';</style>"
-  expect site_of([("index.html", "{page}<base href=/>"), ("a", ""), ("a a", "")]).targets()
+  expect targets(site_of([("index.html", "{page}<base href=/>"), ("a", ""), ("a a", "")]))
     == [:flawed(:no_delay), :flawed(:unquoted), :flawed(:late_import)]
 }
 
@@ -31,7 +27,7 @@ test "a base doesn't apply to an icon in the page itself" {
     ("a.html", `<base href="/"><svg><symbol id=icon /><use href="#icon"/></svg>`),
     ("index.html", ""),
   ])
-  expect site.targets() == [:exact(0)] and not site.links[0].lacks_anchor
+  expect targets(site) == [:exact(0)] and not site.links[0].lacks_anchor
 }
 
 test "an empty form or frame doesn't lead to the base's page" {
@@ -42,7 +38,7 @@ test "an empty form or frame doesn't lead to the base's page" {
 
 test "a base that climbs out of the folder doesn't take an address from the top with it" {
   site = site_of([("index.html", `<base href="../"><a href="/a.html">`), ("a.html", "")])
-  expect site.targets() == [:exact(1)]
+  expect targets(site) == [:exact(1)]
 }
 
 test "no base changes what a browser finds without looking at it" (steps: List<BaseStep>) {
@@ -88,7 +84,7 @@ test "an anchor is looked for in the page that the link leads to, even with the 
 test "a page that couldn't be read isn't said to lack an anchor" {
   unread = Source { path: "b.html", kind: :page, why_unread: "access is denied" }
   site = Site.of(samples.sources([("a.html", "<a href=b.html#x>")]) + [unread])
-  expect site.targets() == [:exact(1)] and not site.links[0].lacks_anchor
+  expect targets(site) == [:exact(1)] and not site.links[0].lacks_anchor
 }
 
 test "a page that isn't UTF-8 is read" {
@@ -100,7 +96,7 @@ test "a page that isn't UTF-8 is read" {
     ".html>".bytes.flat_map(c => [c, 0]),
   ])
   for contents in [latin_1, utf_16] {
-    expect Site.of([Source { path: "café.html", kind: :page, contents }]).targets() == [:exact(0)]
+    expect targets(Site.of([Source { path: "café.html", kind: :page, contents }])) == [:exact(0)]
   }
 }
 
@@ -109,7 +105,7 @@ test "a style sheet's @charset is obeyed" {
   site = Site.of(
     [Source { path: "a.css", kind: :style_sheet, contents }] + samples.sources([("café.png", "")])
   )
-  expect site.targets() == [:exact(1)]
+  expect targets(site) == [:exact(1)]
 }
 
 test "each kind of file is read in the encoding that it declares" {
@@ -158,7 +154,7 @@ test "in XHTML, a script that closes itself doesn't hide the rest of the page" {
     ("b.js", ""),
     ("c.png", ""),
   ])
-  expect site.targets() == [:exact(1), :exact(0), :other_capitals(2)]
+  expect targets(site) == [:exact(1), :exact(0), :other_capitals(2)]
   expect not site.links[1].lacks_anchor
 }
 

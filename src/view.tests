@@ -1,11 +1,8 @@
 // A Session runs the view with no terminal.
-import system { FakeDisk }
 import ./filter { is_broken }
 import ./folder { Source }
 import ./plans { Name, Plan }
-import ./samples
-
-with Fs, Disk, FileInfo, FileControl = FakeDisk.new()
+import ./samples { from_disk }
 
 const down = "\x1b[B"
 const right = "\x1b[C"
@@ -162,13 +159,6 @@ test "a link with the wrong capitals and a missing anchor is told of both" {
     .has("Line 1: A.html#gone → capitals differ from a.html, and no #gone")
 }
 
-// Takes each file's path and contents, and reads them back as the program does.
-fn from_disk(files: [(Str, Str)]) -> List<Source> {
-  run_as_written()
-  for (path, text) in files { Fs.write_file("site/{path}", text) }
-  folder.read_all("site")
-}
-
 test "a PHP page is listed as unread, and links to it count as they do to any file" {
   sources = from_disk([
     ("index.html", `<a href="contact.php#form">c</a><img src="captcha.PHP">`),
@@ -291,11 +281,11 @@ fn trail_rows(site: Site, path: Str, columns: Size) -> List<Text> {
 test "a long step of a trail says that its capitals are wrong" {
   link =
     `<a href="products/seasonal/autumn/Pumpkin-Spice-Loaf.html">See our autumn specials now</a>`
-  site = Site.of(samples.sources([
+  site = samples.site_of([
     ("index.html", link),
     ("order.html", ""),
     ("products/seasonal/autumn/pumpkin-spice-loaf.html", `<a href="/order.html">`),
-  ]))
+  ])
   rows = trail_rows(site, "order.html", each(80, 60))
   expect rows[1].contains("capitals differ from") and rows[1].ends_with("loaf.html")
   expect rows[2] == "click line 1 → order.html"
@@ -303,7 +293,7 @@ test "a long step of a trail says that its capitals are wrong" {
 
 fn step_to_pie(address: Str, columns: Size) -> Text {
   link = "<a href={address}>See our autumn specials now"
-  site = Site.of(samples.sources([("index.html", link), ("menu/pumpkin-pie.html", "")]))
+  site = samples.site_of([("index.html", link), ("menu/pumpkin-pie.html", "")])
   copy trail_rows(site, "menu/pumpkin-pie.html", columns)[1]
 }
 
@@ -356,7 +346,7 @@ test "a step names each of its faults, no other, and its file" (step: Step, colu
   written = if step.has_wrong_capitals { path.upper_ascii() } else { copy path }
   line = 10.pow(step.line_digits)
   link = "<a href='./{written}#{anchor}'>{"{word} ".repeat(step.caption_words)}"
-  site = Site.of(samples.sources([("index.html", "\n".repeat(line - 1) + link), (path, "")]))
+  site = samples.site_of([("index.html", "\n".repeat(line - 1) + link), (path, "")])
 
   row = trail_rows(site, path, columns)[1]
   expect row.starts_with("click ") and row.contains("line {line} → ")
@@ -528,14 +518,12 @@ test "no keys or clicks break the view, at any size" (choices: List<u8>, columns
 // A screen that's large enough to cut nothing short.
 type Screen { app: App, session: ui.Session = ui.Session.new((130, 30)) }
 
-fn site_of(plan: Plan) -> Site { Site.of(plan.sources(), plan.home_address(), plan.hosting()) }
-
 // `plan` is what's in the folder now.
 fn Screen.press(edit self, keys: Str, plan: Plan) -> List<Text> {
   edit app = @app
   @session.send_keys(keys, uses_alt: false)
   lines_of(@session.render((edit provider) => with ui.View = edit provider {
-    show(edit app, () => site_of(plan), _ => {})
+    show(edit app, () => plan.site(), _ => {})
   }))
 }
 
@@ -572,7 +560,7 @@ test "the list is that of a generated site, before and after r" (
   second: Plan,
   filter: Filter,
 ) {
-  var screen = Screen { app: App.new("site", site_of(first)) }
+  var screen = Screen { app: App.new("site", first.site()) }
   expect_list(screen.press("{Int(filter) + 1}", first), first, filter)
   expect_list(screen.press("r", second), second, filter)
 }
@@ -598,7 +586,7 @@ test "an opened file is that of a generated site, before and after r" (
   name: Name,
 ) {
   row = first.files().find(name) else return
-  var screen = Screen { app: App.new("site", site_of(first)) }
+  var screen = Screen { app: App.new("site", first.site()) }
   expect_opened(screen.press(down.repeat(row) + "\r", first), first, name)
 
   lines = screen.press("r", second)
