@@ -2,7 +2,7 @@
 import sockets { FakeSignals }
 import system { FakeDisk, FakeEnv, FakeLog, FakeStdin, FakeStdout }
 import unix { FakeTerminal }
-import extra/tui
+import ./screens { lines_of, played }
 
 fn disk_with_site() -> FakeDisk {
   var disk = FakeDisk.new()
@@ -133,11 +133,7 @@ test "a wrong command line exits with 2" with Env = FakeEnv { arguments: [] } {
 }
 
 // What was on the screen just before the program gave the terminal back.
-fn last_screen() -> List<Text> {
-  var screen = tui.Pane.new(80, 24, 0)
-  _ = screen.push(Stdout.out.cut_bytes("\x1b[?1049l").0)
-  screen.frame(0).text().lines().map(line => line.replace("│", " ").words().list().join(" "))
-}
+fn last_screen() -> List<Text> { lines_of(played(Stdout.out.cut_bytes("\x1b[?1049l").0)) }
 
 test "--bare-pages finds about.html at about" {
   run_as_written()

@@ -1,8 +1,8 @@
 // These tests run the real main on a simulated machine, whose files can change while it's open.
 import sim
-import extra/tui
 import server/scenarios { HostProcess, read_file, start_command, wait, write_file }
 import ./main
+import ./screens { played }
 
 const report_file = "handover-report.txt"
 const saved = "Saved handover-report.txt"
@@ -34,9 +34,7 @@ fn open(arguments: Str = "site") -> HostProcess {
 fn press(program: HostProcess, keys: Str) -> Text {
   program.type_text(keys)
   wait(1s)
-  var screen = tui.Pane.new(80, 24, 0)
-  _ = screen.push(program.terminal_output().bytes)
-  screen.frame(0).text()
+  played(program.terminal_output().bytes).text()
 }
 
 fn quit(program: HostProcess) {

@@ -1,40 +1,14 @@
-// A Session runs the view with no terminal.
 import ./filter { is_broken }
 import ./folder { Source }
 import ./plans { Name, Plan }
 import ./samples { from_disk }
-
-const down = "\x1b[B"
-const right = "\x1b[C"
-
-// What pressing r finds: the bakery without its first file.
-fn changed_bakery() -> Site { Site.of(samples.bakery()[1..]) }
-
-fn render(edit session: ui.Session, edit app: App) -> tui.Frame {
-  session.render((edit provider) => with ui.View = edit provider {
-    show(edit app, () => changed_bakery(), _ => {})
-  })
-}
-
-fn frame_after(sources: [Source], keys: Str) -> tui.Frame {
-  var app = App.new("bakery", Site.of(sources)), session = ui.Session.new((80, 24))
-  session.send_keys(keys, uses_alt: false)
-  render(edit session, edit app)
-}
-
-// The screen's lines, without their borders and padding.
-fn lines_of(frame: tui.Frame) -> List<Text> {
-  frame.text().lines().map(line => line.replace("│", " ").words().list().join(" "))
-}
-
-fn lines_after(sources: [Source], keys: Str) -> List<Text> { lines_of(frame_after(sources, keys)) }
-
-fn bakery_after(keys: Str) -> List<Text> { lines_after(samples.bakery(), keys) }
+import ./screens { Screen, bakery_after, bakery_frame, bakery_screen, lines_after, lines_of }
+import ./screens { down, escape, right, up }
 
 test "each file is listed with its links in and out, its clicks and its problems" {
   lines = bakery_after("")
   expect lines[..2]
-    == ["bakery 8 files, 10 links", "All 8 Missing 1 Anchors 1 Capitals 1 Unreachable 3 Unread 0"]
+    == ["site 8 files, 10 links", "All 8 Missing 1 Anchors 1 Capitals 1 Unreachable 3 Unread 0"]
   expect lines[4..14] == [
     "File In Out Clicks Problems",
     "about.html 1 2 1 anchor, capitals",
@@ -130,7 +104,7 @@ test "a digit or an arrow chooses a filter" {
 }
 
 test "the selection stays on its file when the filter changes" {
-  expect ui.highlighted_text(frame_after(samples.bakery(), "5{down}1")).contains("old/a.html")
+  expect ui.highlighted_text(bakery_frame("5{down}1")).contains("old/a.html")
 }
 
 test "a long path keeps its end" {
@@ -246,9 +220,6 @@ test "a lazily loaded picture is looked for from its own page" {
   expect lines_after(sources, "5")[5..7] == ["p.png 0 0 - unreachable", ""]
 }
 
-const up = "\x1b[A"
-const escape = "\x1b"
-
 test "opening a file shows the shortest trail to it" {
   expect bakery_after("2\r")[1] == "menu/index.html (page)"
   expect bakery_after("2\r")[2].contains("Shortest trail: 2 clicks")
@@ -270,9 +241,9 @@ test "a step of a trail keeps the name of its file" {
 
 // The rows of the trail to a file, from the start to its last step.
 fn trail_rows(site: Site, path: Str, columns: Size) -> List<Text> {
-  var app = App.new("site", site), session = ui.Session.new((columns, 40))
-  app.open(site.find(path) else panic("the site has it"))
-  lines = lines_of(render(edit session, edit app))
+  var screen = Screen.new(site, columns, rows: 40)
+  screen.app.open(site.find(path) else panic("the site has it"))
+  lines = screen.press("")
   below_title =
     lines[(lines.find_where(line => line.starts_with("╭")) else panic("it's open")) + 1..]
   copy below_title[..(below_title.find_where(line => line.starts_with("╰")) else panic("it fits"))]
@@ -321,14 +292,9 @@ test "each row of a trail names its file, however deep that is" (depth: Depth, c
     ("{top}d.png", ""),
   ])
 
-  var app = App.new("site", Site.of(sources, "{top}a.html"))
-  var session = ui.Session.new((columns, 40))
-  app.open(3)
-  lines = lines_of(render(edit session, edit app))
-  start = lines.find_where(line => line.starts_with("start ")) else panic("there's a trail")
-  for row, name in ["a.html", "b.html", "c.html", "d.png"] {
-    expect lines[start + row].ends_with(name)
-  }
+  rows = trail_rows(Site.of(sources, "{top}a.html"), "{top}d.png", columns)
+  expect rows[0].starts_with("start ")
+  for row, name in ["a.html", "b.html", "c.html", "d.png"] { expect rows[row].ends_with(name) }
 }
 
 data Step {
@@ -393,17 +359,16 @@ test "a file with no links at all can be opened and left" {
 }
 
 test "r reads the folder again, and keeps the user's place" {
-  expect bakery_after("r")[0].starts_with("bakery 7 files")
-  expect ui.highlighted_text(frame_after(samples.bakery(), "5{down}r")).contains("old/a.html")
+  expect bakery_after("r")[0].starts_with("site 7 files")
+  expect ui.highlighted_text(bakery_frame("5{down}r")).contains("old/a.html")
   expect bakery_after("2\rr")[1..3]
     == ["menu/index.html (page)", "Unreachable: no other page or style sheet links here."]
 }
 
 test "once the folder can be read again, the screen stops saying that its results are old" {
-  var app = App.new("bakery", Site.of(samples.bakery())), session = ui.Session.new((80, 24))
-  app.reread_failure = "These are the old results"
-  session.send_keys("r")
-  expect lines_of(render(edit session, edit app)) == bakery_after("r")
+  var screen = bakery_screen()
+  screen.app.reread_failure = "These are the old results"
+  expect screen.press("r") == bakery_after("r")
 }
 
 test "an opened file that's gone is closed" { expect bakery_after("\rr") == bakery_after("r") }
@@ -418,18 +383,12 @@ fn way_back_after_r(deleted: Str?) -> List<Text> {
     ("index.html", "<a href=a.html>"),
   ])
 
-  var app = App.new("site", Site.of(chain)), session = ui.Session.new((80, 24))
-  var shown = List<Text>()
-  for keys in ["\r\r\rr", escape, escape, escape] {
-    session.send_keys(keys, uses_alt: false)
-    lines = lines_of(session.render((edit provider) => with ui.View = edit provider {
-      show(edit app, () => Site.of(chain.filter(source => deleted != source.path)), _ => {})
-    }))
-
-    shown.push(if lines[1].starts_with("All ") { "the list" } else { copy lines[1] })
-  }
-
-  shown
+  var screen = Screen.new(Site.of(chain))
+  screen.in_folder = Site.of(chain.filter(source => deleted != source.path))
+  ["\r\r\rr", escape, escape, escape].map(keys => {
+    lines = screen.press(keys)
+    if lines[1].starts_with("All ") { "the list" } else { copy lines[1] }
+  })
 }
 
 test "after r, going back passes through the opened files that are still there" {
@@ -440,40 +399,25 @@ test "after r, going back passes through the opened files that are still there" 
 }
 
 test "if the folder can't be read again, the screen says that its results are old" {
-  var app = App.new("bakery", Site.of(samples.bakery())), session = ui.Session.new((80, 24))
-  session.send_keys("r")
-  frame = session.render((edit provider) => with ui.View = edit provider {
-    show(edit app, () => fail io.error("bakery", :missing), _ => {})
-  })
-
-  expect frame.text().contains("These are the old results") and frame.text().contains("about.html")
+  var screen = bakery_screen()
+  screen.in_folder = none
+  text = screen.frame_after("r").text()
+  expect text.contains("These are the old results") and text.contains("about.html")
 }
 
 const saved = "Saved handover-report.txt"
 
 // The screen after each of `presses`, when r can't read the folder and s can't save.
 fn failing_screens(presses: [Str]) -> List<Text> {
-  var app = App.new("bakery", Site.of(samples.bakery())), session = ui.Session.new((80, 24))
-  presses.map(keys => {
-    session.send_keys(keys)
-    session
-      .render((edit provider) => with ui.View = edit provider {
-        show(
-          edit app,
-          () => fail io.error("bakery", :missing),
-          _ => fail NotSaved { why: "no room" },
-        )
-      })
-      .text()
-  })
+  var screen = Screen { ..bakery_screen(), in_folder: none, can_save: false }
+  presses.map(keys => screen.frame_after(keys).text())
 }
 
 test "the key help shows s, even at 60 columns" {
-  var app = App.new("bakery", Site.of(samples.bakery())), session = ui.Session.new((60, 24))
-  session.send_keys(each("", "\r"))
+  var screen = bakery_screen(columns: 60)
 
   // In an opened file it wraps onto a second row.
-  expect lines_of(render(edit session, edit app)).join(" ").ends_with("s save q quit")
+  expect screen.press(each("", "\r")).join(" ").ends_with("s save q quit")
 }
 
 test "what s says goes when a file is opened, the filter changes or r is pressed" {
@@ -481,9 +425,9 @@ test "what s says goes when a file is opened, the filter changes or r is pressed
   expect bakery_after("{before}s").has(saved)
   expect bakery_after("{before}s{after}") == bakery_after("{before}{after}")
 
-  screens = failing_screens(["{before}s", after])
-  expect screens[0].contains("Not saved: no room.") and not screens[0].contains(saved)
-  expect screens[1] == failing_screens(["{before}{after}"])[0]
+  shown = failing_screens(["{before}s", after])
+  expect shown[0].contains("Not saved: no room.") and not shown[0].contains(saved)
+  expect shown[1] == failing_screens(["{before}{after}"])[0]
 }
 
 test "s keeps the filter, the selection, the focus and the way back" {
@@ -496,35 +440,27 @@ test "s keeps the filter, the selection, the focus and the way back" {
     ("4\r{down}\r", escape),
     ("4\r{down}\r", "l"),
   )
-  with_s = frame_after(samples.bakery(), "{before}s{after}")
-  without = frame_after(samples.bakery(), "{before}{after}")
+  with_s = bakery_frame("{before}s{after}")
+  without = bakery_frame("{before}{after}")
   expect ui.highlighted_text(with_s) == ui.highlighted_text(without)
   expect lines_of(with_s).filter(line => line != saved and line != "")
     == lines_of(without).filter(line => line != "")
 }
 
 test "no keys or clicks break the view, at any size" (choices: List<u8>, columns: u8, rows: u8) {
-  var app = App.new("bakery", Site.of(samples.bakery()))
-  var session = ui.Session.new((Int(columns) % 100, Int(rows) % 30))
-  _ = render(edit session, edit app)
+  var screen = bakery_screen(Int(columns) % 100, Int(rows) % 30)
+  _ = screen.press("")
   for choice in choices.first_items(30) {
-    events = session.active_events()
-    session.send_event(events[Int(choice) % events.size])
-    _ = render(edit session, edit app)
-    expect app.listed().is_empty() or app.selected_file() is not none
+    events = screen.session.active_events()
+    screen.session.send_event(events[Int(choice) % events.size])
+    _ = screen.press("")
+    expect screen.app.listed().is_empty() or screen.app.selected_file() is not none
   }
 }
 
-// A screen that's large enough to cut nothing short.
-type Screen { app: App, session: ui.Session = ui.Session.new((130, 30)) }
-
-// `plan` is what's in the folder now.
-fn Screen.press(edit self, keys: Str, plan: Plan) -> List<Text> {
-  edit app = @app
-  @session.send_keys(keys, uses_alt: false)
-  lines_of(@session.render((edit provider) => with ui.View = edit provider {
-    show(edit app, () => plan.site(), _ => {})
-  }))
+// A screen that's large enough to cut nothing short. It shows `first` until r finds `second`.
+fn planned_screen(first: Plan, second: Plan) -> Screen {
+  Screen { ..Screen.new(first.site(), columns: 130, rows: 30), in_folder: second.site() }
 }
 
 fn planned_row(plan: Plan, name: Name) -> Text {
@@ -560,9 +496,9 @@ test "the list is that of a generated site, before and after r" (
   second: Plan,
   filter: Filter,
 ) {
-  var screen = Screen { app: App.new("site", first.site()) }
-  expect_list(screen.press("{Int(filter) + 1}", first), first, filter)
-  expect_list(screen.press("r", second), second, filter)
+  var screen = planned_screen(first, second)
+  expect_list(screen.press("{Int(filter) + 1}"), first, filter)
+  expect_list(screen.press("r"), second, filter)
 }
 
 fn expect_opened(lines: [Text], plan: Plan, name: Name) {
@@ -586,10 +522,10 @@ test "an opened file is that of a generated site, before and after r" (
   name: Name,
 ) {
   row = first.files().find(name) else return
-  var screen = Screen { app: App.new("site", first.site()) }
-  expect_opened(screen.press(down.repeat(row) + "\r", first), first, name)
+  var screen = planned_screen(first, second)
+  expect_opened(screen.press(down.repeat(row) + "\r"), first, name)
 
-  lines = screen.press("r", second)
+  lines = screen.press("r")
   if second.files().has(name) {
     expect_opened(lines, second, name)
   } else {
