@@ -1,7 +1,6 @@
 import addr
 import url
-
-fn from_file(file: Str, address: Str) -> Destination { resolve(base_of(file, none), address) }
+import ./samples { from_file }
 
 fn path_from(file: Str, address: Str) -> Text? {
   :inside(place) = from_file(file, address) else return none
@@ -157,30 +156,6 @@ test "a host that has numbers is private only if a browser finds no public addre
 test "no IPv6 address is said to be on a private network" {
   host = each("[2001:db8::1]", "[fe80::1]", "[fd00::1]:8000", "[::ffff:10.0.0.7]")
   expect from_file("a.html", "http://{host}/") is :elsewhere
-}
-
-test "a base is resolved from its page, and one on another host is taken to be this site" {
-  base = each("../c/", "/c/other.html", "https://client.example/c/")
-  expect resolve(base_of("a/b.html", base), "d.png") == :inside(Place.of_file("c/d.png"))
-  expect resolve(base_of("a.html", "file:///Users/ann/"), each("b.png", "/b.png"))
-    is :flawed(:this_computer)
-}
-
-test "only the path of a base on another host counts" {
-  in_folder =
-    each("https://a.org//c/", "https:///a.org/c/", `https:\\a.org\c\`, "//a.org/c/?next=/e/")
-  expect resolve(base_of("a/b.html", in_folder), "d.png") is :inside(place)
-    and place.path() == "c/d.png"
-}
-
-test "a base that's only a host is the top of the folder" {
-  base = each("https://a.org", "https://a.org?next=/c/", "https://a.org#/c/")
-  expect resolve(base_of("a/b.html", base), "d.png") == :inside(Place.of_file("d.png"))
-}
-
-test "a base with no host is ignored" {
-  expect base_of("a/b.html", each("mailto:ann", "data:text/html,//host/c/"))
-    == base_of("a/b.html", none)
 }
 
 expect fragment("a.html?b#c#d ") == "c#d" and fragment("a.html") == ""

@@ -143,114 +143,6 @@ test "a redirect leads to its page exactly when it begins with a delay" (
   expect row(built, "about.html").2 == if start.is_delay { some(0) } else { none }
 }
 
-// `assets` is the folder that has the style sheet and the picture from before the <base>.
-fn site_with_late_base(assets: Str) -> Site {
-  page = """
-    <link rel=stylesheet href="style.css"><img data-src="p.png"><a href="b.html">b</a>
-    <base href="/">
-    <img src="logo.png">
-    """
-  Site.of(from_disk([
-    ("index.html", "<a href=docs/a.html>"),
-    ("docs/a.html", page),
-    ("b.html", ""),
-    ("logo.png", ""),
-    ("{assets}style.css", ""),
-    ("{assets}p.png", ""),
-  ]))
-}
-
-test "a <base> moves the links before it, but not what was loaded before it" {
-  expect report_lines(site_with_late_base(assets: "")) == [
-    "Missing 1, Anchors 0, Capitals 0, Unreachable 2, Unread 0",
-    "docs/a.html",
-    "  Line 1: style.css → missing: docs/style.css",
-    "  Line 1: p.png → missing: docs/p.png",
-    "p.png",
-    no_links_here,
-    "style.css",
-    no_links_here,
-  ]
-  expect report_lines(site_with_late_base(assets: "docs/")) == [clean]
-}
-
-test "a <base> on localhost doesn't spoil what was loaded before it" {
-  page = """
-    <img src="a.png">
-    <a href="b.html">b</a>
-    <base href="http://localhost/">
-    <img src="a.png">
-    """
-  built = Site.of(from_disk([("index.html", page), ("a.png", ""), ("b.html", "")]))
-  expect report_lines(built) == [
-    "Missing 1, Anchors 0, Capitals 0, Unreachable 1, Unread 0",
-    "b.html",
-    no_links_here,
-    "index.html",
-    "  Line 2: b.html → only works on the author's computer",
-    "  Line 4: a.png → only works on the author's computer",
-  ]
-  expect row(built, "a.png") == (1, 0, 0)
-}
-
-// The places in which a page can name the file f.
-table Use     | text: Str                                    | takes_click: Bool {
-  link        | `<a href="f">f</a>`                          | true
-  shape_link  | `<svg><a xlink:href="f"/></svg>`             | true
-  image_map   | `<area href="f"/>`                           | true
-  form        | `<form action="f"></form>`                   | true
-  button      | `<button formaction="f"></button>`           | true
-  frame       | `<iframe src="f"></iframe>`                  | false
-  lazy_frame  | `<iframe data-src="f"></iframe>`             | false
-  object      | `<object data="f"></object>`                 | false
-  redirect    | `<meta http-equiv="refresh" content="9;f"/>` | false
-  card        | `<meta property="og:image" content="f"/>`    | false
-  sheet       | `<link rel="stylesheet" href="f"/>`          | false
-  script      | `<script src="f"></script>`                  | false
-  picture     | `<img src="f"/>`                             | false
-  lazy        | `<img data-src="f" loading="lazy"/>`         | false
-  lazy_set    | `<img data-srcset="f 2x"/>`                  | false
-  icon        | `<svg><use href="f#icon"/></svg>`            | false
-  styled_link | `<a style="background: url(f)">f</a>`        | false
-  style       | `<style>p { background: url(f) }</style>`    | false
-  imported    | `<style>@import "f";</style>`                | false
-}
-
-// `outcome` is what's said of f, in docs/ on ann.example, when this base applies to it.
-table Base  | href: Str                  | outcome: Str {
-  top       | "/"                        | "f"
-  beside    | "../gone/"                 | "missing: gone/f"
-  above     | "../../"                   | "climbs out of the folder"
-  localhost | "http://localhost/"        | "only works on the author's computer"
-  private   | "//shop.test/"             | "only works on a private network"
-  staging   | "https://staging.example/" | "its <base> is on another host"
-}
-
-fn text_of(places: [Use]) -> Text { places.map(place => place.text).join("") }
-
-fn outcomes_in_docs(name: Str, page: Str) -> List<Text> {
-  sources = from_disk([("docs/{name}", page), ("docs/f", ""), ("f", "")])
-  outcomes(Site.of(sources, hosting: hosted_at("https://ann.example")))
-}
-
-test "a <base> applies to all that's after it, and before it only to what takes a click" (
-  before: List<Use>,
-  base: Base,
-  after: List<Use>,
-) {
-  // Only the first <base> that has an address counts.
-  page = `<base target="_top"/>`
-    + "{text_of(before)}<base href='{base.href}'/>{text_of(after)}<base href='/docs/'/>"
-  expect outcomes_in_docs(each("a.html", "a.xhtml"), page)
-    == before.map(place => if place.takes_click { copy base.outcome } else { "docs/f" })
-      + List.filled(after.size, copy base.outcome)
-}
-
-test "nor does it apply to a style that hasn't ended when it comes" {
-  (name, start) = each(("a.xhtml", ""), ("a.html", "<svg>"))
-  expect outcomes_in_docs(name, "{start}<style>url(f)<base href='/'/></style>") == ["docs/f"]
-}
-
 test "a folder's address leads to its index.php, if it has no other index page" {
   links = ["blog/", "blog#latest", "news/", "shop/", "pay/", "faq/"]
   page = links.map(link => "<a href='{link}'>").join("\n")

@@ -1,4 +1,4 @@
-import ./samples { hosted_at, outcomes, site_of }
+import ./samples { from_docs, hosted_at, leaves, outcomes, outside, site_of }
 import ./site { Site }
 import ./wording
 
@@ -121,9 +121,6 @@ fn ways_in(built: Site) -> List<(Size, Size?)> {
     .map(((links_in, _, clicks)) => (links_in, clicks))
 }
 
-const outside = "outside the site, not checked"
-const leaves = "leaves the site's folder"
-
 test "a full address on the site's host is checked like any other link" {
   page = """
     <a href="https://bakery.example/about.html#team"><a href="HTTP://WWW.Bakery.example.:80/gone.html">
@@ -198,16 +195,6 @@ test "a host matches however either side spells it" {
       }
     }
   }
-}
-
-// What's said of a link in docs/b.html, which comes after the tags in `before`.
-fn from_docs(
-  written: Str,
-  hosting: Hosting = hosted_at("https://ann.example/bakery/"),
-  before: Str = "",
-) -> Text {
-  page = "{before}<a href='{written}'>"
-  copy outcomes(site_of([("index.html", ""), ("a.html", ""), ("docs/b.html", page)], hosting))[0]
 }
 
 test "an IPv6 host has a port only after its bracket" {
@@ -311,42 +298,6 @@ test "a path with the wrong capitals leads to its file only on a laptop" {
   expect built.trails.clicks_to(1) is none and built.laptop_trails.clicks_to(1) == 1
   expect wording.step(built, built.links[0], 60).ends_with("capitals differ from /bakery/a.html")
   expect wording.step(built, built.links[0], 50).ends_with("capitals differ from …akery/a.html")
-}
-
-fn after_base(base: Str, written: Str) -> Text {
-  from_docs(written, before: "<base href='{base}'>")
-}
-
-test "a base on the site's host counts as in a browser" {
-  host = each("", "https://ann.example", "//WWW.ann.example:80")
-  expect after_base("{host}/bakery/", "a.html") == "a.html"
-  expect after_base("{host}/", "bakery/a.html") == "a.html"
-  expect after_base("{host}/blog/", each("../bakery/a.html", "/bakery/a.html")) == "a.html"
-  expect after_base("{host}/bakery", "") == "index.html"
-  expect after_base("{host}/Bakery/", "a.html") == "capitals differ from /bakery/a.html"
-  expect after_base(host + each("/", "/bakery", "/blog/"), "a.html") == leaves
-  expect after_base("{host}/", "#top") == leaves
-}
-
-test "a base on another host spoils the addresses that have no host" {
-  base = each("https://staging.example/bakery/", "//ann.example:8443/bakery/", "ftp://ann.example/")
-  for written in ["a.html", "/bakery/a.html", "#top", ""] {
-    expect after_base(base, written) == "its <base> is on another host"
-  }
-
-  expect after_base(base, "https://ann.example/bakery/a.html") == "a.html"
-  expect after_base(base, "mailto:ann") == outside
-  expect from_docs("a.html", Hosting {}, before: "<base href=https://staging.example/>") == "a.html"
-}
-
-test "any other base does what it does without --at" {
-  expect after_base("http://localhost/", "a.html") == "only works on the author's computer"
-  expect after_base("http://shop.test/", "/bakery/a.html") == "only works on a private network"
-  expect after_base("mailto:ann", "../a.html") == "a.html"
-
-  page = `<base href="https://staging.example/"><svg><symbol id=icon /><use href="#icon"/></svg>`
-  expect outcomes(site_of([("docs/b.html", page)], hosted_at("https://ann.example/bakery")))
-    == ["docs/b.html"]
 }
 
 const old_host = "still points to an old host"

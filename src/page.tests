@@ -138,8 +138,6 @@ test "a link's caption is its text, or its picture's" {
   expect page.references.map(each => each.caption.trim()) == ["", "Our cakes", "Map"]
 }
 
-expect scan(`<base target=_top><base href=a/><base href=b/>`).base == "a/"
-
 test "an anchor is an id or a link's name, with the same capitals" {
   page = scan(`<h1 id=Team><a name=old><input name=email><p id="café"><p id="a%20b">`)
   expect page.has_anchor(each("Team", "old", "caf%C3%A9", "a%20b", "", "Top", ":~:text=hello"))

@@ -1,5 +1,6 @@
 // Helpers that make sites for tests, and say what was found in them.
 import system { FakeDisk }
+import ./address { Destination }
 import ./catalog { Target }
 import ./folder { Source }
 import ./hosting { Hosting }
@@ -50,6 +51,11 @@ pub fn bakery() -> List<Source> {
 
 pub fn targets(site: Site) -> List<Target> { site.links.map(link => copy link.target) }
 
+// Each file's clicks from the home page.
+pub fn clicks(site: Site) -> List<Size?> {
+  List.filled_by(site.files.size, file => site.trails.clicks_to(file))
+}
+
 // What's said of each link.
 pub fn outcomes(site: Site) -> List<Text> { site.links.map(link => wording.outcome(site, link)) }
 
@@ -64,3 +70,22 @@ pub fn report_lines(site: Site) -> List<Text> { report.text(site).lines().map(li
 // Lines that many reports have.
 pub const clean = "Missing 0, Anchors 0, Capitals 0, Unreachable 0, Unread 0"
 pub const no_links_here = "  Unreachable: no other page or style sheet links here."
+
+// Where an address in `file` leads, with no <base> and no options.
+pub fn from_file(file: Str, written: Str) -> Destination {
+  address.resolve(address.base_of(file, none), written)
+}
+
+// What's said of a link in docs/b.html, which comes after the tags in `before`.
+pub fn from_docs(
+  written: Str,
+  hosting: Hosting = hosted_at("https://ann.example/bakery/"),
+  before: Str = "",
+) -> Text {
+  page = "{before}<a href='{written}'>"
+  copy outcomes(site_of([("index.html", ""), ("a.html", ""), ("docs/b.html", page)], hosting))[0]
+}
+
+// What's said of many links.
+pub const outside = "outside the site, not checked"
+pub const leaves = "leaves the site's folder"

@@ -1,4 +1,4 @@
-import ./samples { site_of, targets }
+import ./samples { clicks, site_of, targets }
 
 test "a style sheet's addresses are resolved from it, and not from the page that uses it" {
   site = site_of([
@@ -8,56 +8,6 @@ test "a style sheet's addresses are resolved from it, and not from the page that
     ("c.png", ""),
   ])
   expect targets(site) == [:exact(1), :missing("b.png"), :exact(2), :missing("css/c.png")]
-}
-
-test "a page's base applies to the addresses after it, and to no other file's" {
-  site =
-    site_of([("a/index.html", "<base href=../c/><link href=b.css>"), ("c/b.css", "url(../a/)")])
-  expect targets(site) == [:exact(1), :exact(0)]
-}
-
-test "a base doesn't clear the flaw of an address before it that browsers ignore" {
-  page = "<meta http-equiv=refresh content=url=a><style>url(a a) \{} @import 'a';</style>"
-  expect targets(site_of([("index.html", "{page}<base href=/>"), ("a", ""), ("a a", "")]))
-    == [:flawed(:no_delay), :flawed(:unquoted), :flawed(:late_import)]
-}
-
-test "a base doesn't apply to an icon in the page itself" {
-  site = site_of([
-    ("a.html", `<base href="/"><svg><symbol id=icon /><use href="#icon"/></svg>`),
-    ("index.html", ""),
-  ])
-  expect targets(site) == [:exact(0)] and not site.links[0].lacks_anchor
-}
-
-test "an empty form or frame doesn't lead to the base's page" {
-  tag = each(`<form action="">`, `<iframe src=""></iframe>`)
-  site = site_of([("index.html", "<base href='old/'>{tag}"), ("old/index.html", "")])
-  expect site.clicks() == [0, none]
-}
-
-test "a base that climbs out of the folder doesn't take an address from the top with it" {
-  site = site_of([("index.html", `<base href="../"><a href="/a.html">`), ("a.html", "")])
-  expect targets(site) == [:exact(1)]
-}
-
-test "no base changes what a browser finds without looking at it" (steps: List<BaseStep>) {
-  base = each("", "/", "https://a.org/") + steps.map(step => step.text).join("/")
-  tags = """
-    <a href="/b/"><img src="/gone.png"><a href="https://example.org/"><a href="mailto:ann">
-    <svg><g id=icon /><use href="#icon"/><use xlink:href=" #gone"/><use href=""/></svg>
-    <form action=""><button formaction=""><iframe src=""></iframe><object data=""></object>
-    <img src=""><script src=""></script><link href=""><p style="fill: url(#icon)">
-    """
-  with_base = site_of([("a/index.html", "<base href='{base}'>{tags}"), ("b/index.html", "")])
-  expect with_base.links == site_of([("a/index.html", tags), ("b/index.html", "")]).links
-}
-
-table BaseStep  | text: Str {
-  up            | ".."
-  here          | "."
-  folder        | "b"
-  escaped_slash | "b%2F"
 }
 
 test "links in come from other files, and links out are all that a file has" {
@@ -196,8 +146,6 @@ test "in XHTML, no element hides a link or makes one up" (pieces: List<(Element,
     == List.filled_by(pieces.size, at => at).flat_map(at => ["{at + 1}: {at}", "{at + 1}: &{at}"])
 }
 
-fn Site.clicks(self) -> List<Size?> { List.filled_by(@files.size, file => @trails.clicks_to(file)) }
-
 test "pages that link only to each other are unreachable, and so is what they load" {
   site = site_of([
     ("index.html", ""),
@@ -205,7 +153,7 @@ test "pages that link only to each other are unreachable, and so is what they lo
     ("b.html", "<a href=a.html>"),
     ("c.png", ""),
   ])
-  expect site.clicks() == [0, none, none, none]
+  expect clicks(site) == [0, none, none, none]
 }
 
 test "only a click counts as one, and naming a page in a <link> doesn't lead to it" {
@@ -216,22 +164,22 @@ test "only a click counts as one, and naming a page in a <link> doesn't lead to 
     ("c.png", ""),
     ("d.html", ""),
   ])
-  expect site.clicks() == [0, 0, 1, 1, none]
+  expect clicks(site) == [0, 0, 1, 1, none]
 }
 
 test "a link with the wrong capitals leads somewhere only on a laptop" {
   site = site_of([("index.html", "<a href=A.html>"), ("a.html", "")])
-  expect site.clicks() == [0, none] and site.laptop_trails.clicks_to(1) == 1
+  expect clicks(site) == [0, none] and site.laptop_trails.clicks_to(1) == 1
 }
 
 test "so does a home page with the wrong capitals" {
   site = site_of([("Index.html", "")])
   expect site.home == :other_capitals(0)
-  expect site.clicks() == [none] and site.laptop_trails.clicks_to(0) == 0
+  expect clicks(site) == [none] and site.laptop_trails.clicks_to(0) == 0
 }
 
 test "another page can be the home page" {
   sources = samples.sources([("index.html", ""), ("en/start.html", "")])
-  expect Site.of(sources, home: "en/start.html").clicks() == [none, 0]
-  expect Site.of(sources, home: "gone.html").clicks() == [none, none]
+  expect clicks(Site.of(sources, home: "en/start.html")) == [none, 0]
+  expect clicks(Site.of(sources, home: "gone.html")) == [none, none]
 }

@@ -59,13 +59,6 @@ test "so is an address on a private network" {
   expect lines_after(sources, "2").has("Line 1: {address} → only works on a private network")
 }
 
-test "so is a link after a base on a private network, and localhost has its own words" {
-  page = `<base href="http://shop.test/"><a href="a.html"><a href="http://localhost/">`
-  lines = lines_after(samples.sources([("index.html", page), ("a.html", "")]), "2")
-  expect lines.has("Line 1: a.html → only works on a private network")
-  expect lines.has("Line 1: http://localhost/ → only works on the author's computer")
-}
-
 test "so is a url() that needs quotes" {
   expect lines_after(samples.sources([("a.css", "url( my cat.png )")]), "")
     .has("Line 1: my cat.png → browsers ignore this url() unless it's in quotes")
