@@ -1,3 +1,6 @@
+import ./samples { from_disk, outcomes, report_lines, row }
+import ./site { Site }
+
 fn locate(paths: List<Text>, written: Str, has_bare_pages: Bool = false) -> Target {
   destination = address.resolve(:inside(Place.of_file("index.html")), written)
   Catalog.of(paths).locate(destination, has_bare_pages)
@@ -83,6 +86,39 @@ test "a folder has three index pages, in order, and an exact one beats other cap
     some(3..=5) => :other_capitals(0)
     else => :missing(if written == "a" { "a" } else { "{folder}index.html" })
   }
+}
+
+test "a folder's address leads to its index.php, if it has no other index page" {
+  links = ["blog/", "blog#latest", "news/", "shop/", "pay/", "faq/"]
+  page = links.map(link => "<a href='{link}'>").join("\n")
+  built = Site.of(from_disk([
+    ("index.html", page),
+    ("blog/index.php", ""),
+    ("news/index.htm", ""),
+    ("news/index.php", ""),
+    ("shop/Index.php", ""),
+    ("pay/index.asp", ""),
+  ]))
+  expect outcomes(built) == [
+    "blog/index.php",
+    "blog/index.php",
+    "news/index.htm",
+    "capitals differ from shop/Index.php",
+    "missing: pay/index.html",
+    "missing: faq/index.html",
+  ]
+  expect row(built, "blog/index.php") == (2, 0, 1)
+  expect report_lines(built)[0] == "Missing 1, Anchors 0, Capitals 1, Unreachable 3, Unread 4"
+}
+
+test "the home page may be index.php" {
+  built = Site.of(from_disk([("index.php", "")]))
+  expect row(built, "index.php") == (0, 0, 0)
+  expect report_lines(built) == [
+    "Missing 0, Anchors 0, Capitals 0, Unreachable 0, Unread 1",
+    "index.php",
+    "  Not read: a server builds it, so its links aren't checked.",
+  ]
 }
 
 test "a file isn't a folder, and no extension is guessed" {

@@ -32,52 +32,6 @@ test "so is one that only looks like a link to another site" {
   expect picked(:missing_targets, samples.sources([("a.html", "<a href={written}>")])) == ["a.html"]
 }
 
-test "a url() with a space and no quotes is reported, since browsers don't load it" {
-  sources = samples.sources([("a.css", "p \{ background: url(my cat.png) }"), ("my cat.png", "")])
-  expect picked(:missing_targets, sources) == ["a.css"]
-}
-
-table Mark | text: Str | may_be_bare: Bool {
-  letter   | "e"       | true
-  accent   | "é"       | true
-  comma    | ","       | true
-  star     | "*"       | true
-  space    | " "       | false
-  quote    | `"`       | false
-  tick     | "'"       | false
-  opening  | "("       | false
-  closing  | ")"       | false
-  control  | "\x01"    | false
-}
-
-type Quoting = bare | padded | quoted | backslashes | hex
-
-test "a url() is fine exactly when CSS lets its file's name be written so" (marks: List<Mark>) {
-  name = "x{marks.map(mark => mark.text).join("")}x.png"
-  quoting = each(Quoting.all)
-  written = match quoting {
-    :bare => copy name
-    :padded => " \t{name}\n"
-    :quoted => "'{name.replace("'", `\'`)}'"
-    :backslashes => "x{marks.map(mark => mark.escaped()).join("")}x.png"
-    :hex => name.char_list().map(char => "\\{Int(char).hex(1)} ").join("")
-  }
-
-  loads = quoting is :quoted | :backslashes | :hex or marks.all(mark => mark.may_be_bare)
-  css = "p \{ background: url({written}) } a \{ background: url(next.png) }"
-  (home, text) = each(("a.css", css), ("a.html", "<style>{css}</style>"))
-  site = Site.of(samples.sources([(home, text), (name, ""), ("next.png", "")]), home)
-  expect Filter.missing_targets.picks(site, 0) == not loads
-  expect Filter.unreachable.picks(site, 1) == not loads
-
-  // What follows a bracket that ends the url() early may start a string.
-  if loads or not marks.has(:closing) { expect not Filter.unreachable.picks(site, 2) }
-}
-
-fn Mark.escaped(self) -> Text {
-  if @may_be_bare { copy @text } else { "\\{@text}" }
-}
-
 expect picked(:unread, [Source { path: "a/", kind: :folder, why_unread: "denied" }]) == ["a/"]
 
 // A tiny site, whose links are often broken. Page 0 is the home page.

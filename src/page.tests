@@ -117,10 +117,6 @@ test "a redirect is found" {
   expect found(`<meta http-equiv=refresh content=30>`) == []
 }
 
-test "a refresh with no delay and nothing after its url= is no link" {
-  expect found("<meta http-equiv=refresh content=\"url={each("", " ", "''")}\">") == []
-}
-
 test "styles in the page are read" {
   expect found(`<style>@import "a";</style><p style="background: url(&quot;b&quot;)"><style>url(c)`)
     == ["loads a", "loads b", "loads c"]

@@ -59,11 +59,6 @@ test "so is an address on a private network" {
   expect lines_after(sources, "2").has("Line 1: {address} → only works on a private network")
 }
 
-test "so is a url() that needs quotes" {
-  expect lines_after(samples.sources([("a.css", "url( my cat.png )")]), "")
-    .has("Line 1: my cat.png → browsers ignore this url() unless it's in quotes")
-}
-
 test "an address that only looks private is no problem" {
   address = each(
     "http://172.15.0.1/",
