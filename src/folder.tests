@@ -1,5 +1,7 @@
 import file_details
 import system { FakeDisk }
+import ./samples { from_disk }
+import ./screens { down, lines_after }
 
 with Fs, Disk, FileInfo, FileControl = FakeDisk.new()
 
@@ -73,4 +75,60 @@ test "a named pipe is listed as unread, and isn't waited on" {
   add_files(["index.html"])
   file_details.make_pipe("site/pipe.html", 0o644)
   expect unread(read_all("site")) == [("pipe.html", "it isn't an ordinary file")]
+}
+
+test "a PHP page is listed as unread, and links to it count as they do to any file" {
+  sources = from_disk([
+    ("index.html", `<a href="contact.php#form">c</a><img src="captcha.PHP">`),
+    ("contact.php", `<img src="Map.png">`),
+    ("captcha.PHP", ""),
+    ("map.png", ""),
+  ])
+  expect lines_after(sources, "6")[1..3] == [
+    "Not everything could be read, so some results may be wrong. See Unread.",
+    "All 4 Missing 0 Anchors 0 Capitals 0 Unreachable 1 Unread 2",
+  ]
+  expect lines_after(sources, "6")[6..9]
+    == ["captcha.PHP 1 0 0 unread", "contact.php 1 0 1 unread", ""]
+  expect lines_after(sources, "6").has("Not read: a server builds it, so its links aren't checked.")
+  expect lines_after(sources, "5")[6..8] == ["map.png 0 0 - unreachable", ""]
+}
+
+// What should be said of a file that's reachable, and has a broken link in it.
+table Ending | text: Str       | tag: Str {
+  html       | ".html"         | "missing"
+  htm        | ".htm"          | "missing"
+  xhtml      | ".xhtml"        | "missing"
+  css        | ".css"          | "missing"
+  php        | ".php"          | "unread"
+  phtml      | ".phtml"        | "unread"
+  shtml      | ".shtml"        | "unread"
+  asp        | ".asp"          | "unread"
+  aspx       | ".aspx"         | "unread"
+  jsp        | ".jsp"          | "unread"
+  cfm        | ".cfm"          | "unread"
+  picture    | ".png"          | ""
+  no_dot     | "-php"          | ""
+  in_folder  | ".php/download" | ""
+}
+
+test "no page with a broken link has no problems, whatever it's called" (
+  inner: Ending?,
+  capitals: [Bool; 16],
+) {
+  ending = each(Ending.all)
+  var name = each("", "a", "b/c") + (inner?.text else "")
+  for at, byte in ending.text.bytes {
+    name.push(if capitals[at] { byte.upper_ascii() } else { byte })
+  }
+
+  sources = from_disk([
+    ("index.html", "<a href=z/{name}>"),
+    ("z/{name}", "<style>p \{ background: url(/gone.png) }</style>"),
+  ])
+  lines = lines_after(sources, down)
+  links_out = if ending.tag == "missing" { 1 } else { 0 }
+  expect lines.any(line => line.ends_with(" 1 {links_out} 1 {ending.tag}".trim_end()))
+  expect lines.has("No problems.") == ending.tag.is_empty()
+  expect lines[1].starts_with("Not everything could be read") == (ending.tag == "unread")
 }

@@ -1,3 +1,6 @@
+import ./samples
+import ./screens { lines_after }
+
 fn found(text: Str) -> List<Text> {
   scan(text).references.map(each => "{each.way.label} {each.address}")
 }
@@ -95,12 +98,12 @@ test "a lazily loaded address is found just as it is in src or srcset" (
   expect scan(lazy, syntax) == scan(eager, syntax)
 }
 
-test "an element that has both gives the links of both" {
+test "an element that has both src and data-src gives the links of both" {
   expect found(`<img src=a DATA-SRC=a data-srcset="b 2x" srcset="c 2x">`)
     == ["loads a", "loads a", "loads b", "loads c"]
 }
 
-test "no other data- attribute holds an address or an anchor" {
+test "no data- attribute but data-src and data-srcset holds an address or an anchor" {
   for name in [
     "href", "action", "formaction", "data", "poster", "background", "imagesrcset", "style", "id",
     "name", "lazy-src", "src-large", "data-src",
@@ -109,6 +112,37 @@ test "no other data- attribute holds an address or an anchor" {
       expect scan("<{element} data-{name}='url(a)'>") == Page {}
     }
   }
+}
+
+test "lazily loaded pictures and frames are checked" {
+  page = """
+    <img src="blank.gif" data-src="img/Cake.jpg"><img data-srcset="img/pie.jpg 1x, img/gone.jpg 2x">
+    <iframe data-src="map.html"></iframe><div data-src="nothing"></div><img data-src="">
+    """
+  sources = samples.sources([
+    ("blank.gif", ""),
+    ("img/cake.jpg", ""),
+    ("img/pie.jpg", ""),
+    ("index.html", page),
+    ("map.html", ""),
+  ])
+  expect lines_after(sources, "")[5..10] == [
+    "blank.gif 1 0 0",
+    "img/cake.jpg 1 0 - unreachable",
+    "img/pie.jpg 1 0 0",
+    "index.html 0 5 0 missing, capitals",
+    "map.html 1 0 0",
+  ]
+}
+
+test "a lazily loaded picture is looked for from its own page" {
+  sources = samples.sources([
+    ("docs/a.html", `<img data-src="p.png">`),
+    ("index.html", "<a href=docs/a.html>"),
+    ("p.png", ""),
+  ])
+  expect lines_after(sources, "").has("Line 1: p.png → missing: docs/p.png")
+  expect lines_after(sources, "5")[5..7] == ["p.png 0 0 - unreachable", ""]
 }
 
 test "a redirect is found" {

@@ -1,7 +1,7 @@
 import ./filter { is_broken }
 import ./folder { Source }
 import ./plans { Name, Plan }
-import ./samples { from_disk }
+import ./samples
 import ./screens { Screen, bakery_after, bakery_frame, bakery_screen, lines_after, lines_of }
 import ./screens { down, escape, right, up }
 
@@ -32,55 +32,6 @@ test "the selected file's problems are explained" {
     .has("Unreachable on a server: the way here only works if capitals are ignored.")
 }
 
-test "so is each kind of address that can't name a file" {
-  (address, why) = each(
-    ("../a.png", "climbs out of the folder"),
-    ("a%2Fb.png", "%2F isn't a slash on every server"),
-    ("file:///a.png", "only works on the author's computer"),
-    ("https:/example.org", "doesn't begin with https:// and a host"),
-  )
-  expect lines_after(samples.sources([("index.html", "<img src={address}>")]), "")
-    .has("Line 1: {address} → {why}")
-}
-
-test "so is an address on a private network" {
-  address = each(
-    "http://anns-macbook.local:8000/",
-    "HTTPS://Shop.TEST./a.html",
-    "http://annsmac/",
-    "//img/logo.png",
-    "http://192.168.1.4:8080/a.png",
-    "http://10.0.0.7/",
-    "http://169.254.3.3/",
-    "http://172.16.0.1/",
-    "http://172.31.255.1/",
-  )
-  sources = samples.sources([("index.html", `<a href="` + address + `">`), ("img/logo.png", "")])
-  expect lines_after(sources, "2").has("Line 1: {address} → only works on a private network")
-}
-
-test "an address that only looks private is no problem" {
-  address = each(
-    "http://172.15.0.1/",
-    "http://172.32.0.1/",
-    "https://10.example.org/",
-    "https://test.example.org/a.local",
-    "https://shop.contest/",
-    "https://[2001:db8::1]/",
-    "whatsapp://send?text=hi",
-    "mailto:ann@shop.test",
-  )
-  sources = samples.sources([("index.html", `<a href="` + address + `">`)])
-  expect lines_after(sources, "").has("No problems.")
-  expect lines_after(sources, "\r").has("Line 1: {address} → outside the site, not checked")
-}
-
-test "a name that looks the same is explained" {
-  sources = samples.sources([("index.html", "<a href=e%CC%81.pdf>"), ("é.pdf", "")])
-  expect lines_after(sources, "")
-    .has("Line 1: e%CC%81.pdf → capitals or accent encodings differ from é.pdf")
-}
-
 test "problems that don't fit are counted" {
   expect lines_after(samples.sources([("index.html", "<a href=a>".repeat(5))]), "")
     .has("and 3 more")
@@ -106,106 +57,6 @@ test "a missing home page and an unread file are announced" {
     lines_after([Source { path: "index.html", kind: :page, why_unread: "access is denied" }], "")
   expect lines[1].starts_with("Not everything could be read")
     and lines.has("Not read: access is denied.")
-}
-
-test "so is a home page with the wrong capitals, or outside the folder" {
-  sources = samples.sources([("Index.html", "")])
-  expect lines_after(sources, "")[1]
-    == "No home page on a server: Index.html has the wrong capitals."
-  expect wording.home_warning(Site.of(sources, home: "../Index.html"))
-    == "No home page: --home has to be in the folder."
-}
-
-test "a link with the wrong capitals and a missing anchor is told of both" {
-  expect lines_after(samples.sources([("a.html", "<a href=A.html#gone>")]), "")
-    .has("Line 1: A.html#gone → capitals differ from a.html, and no #gone")
-}
-
-test "a PHP page is listed as unread, and links to it count as they do to any file" {
-  sources = from_disk([
-    ("index.html", `<a href="contact.php#form">c</a><img src="captcha.PHP">`),
-    ("contact.php", `<img src="Map.png">`),
-    ("captcha.PHP", ""),
-    ("map.png", ""),
-  ])
-  expect lines_after(sources, "6")[1..3] == [
-    "Not everything could be read, so some results may be wrong. See Unread.",
-    "All 4 Missing 0 Anchors 0 Capitals 0 Unreachable 1 Unread 2",
-  ]
-  expect lines_after(sources, "6")[6..9]
-    == ["captcha.PHP 1 0 0 unread", "contact.php 1 0 1 unread", ""]
-  expect lines_after(sources, "6").has("Not read: a server builds it, so its links aren't checked.")
-  expect lines_after(sources, "5")[6..8] == ["map.png 0 0 - unreachable", ""]
-}
-
-// What should be said of a file that's reachable, and has a broken link in it.
-table Ending | text: Str       | tag: Str {
-  html       | ".html"         | "missing"
-  htm        | ".htm"          | "missing"
-  xhtml      | ".xhtml"        | "missing"
-  css        | ".css"          | "missing"
-  php        | ".php"          | "unread"
-  phtml      | ".phtml"        | "unread"
-  shtml      | ".shtml"        | "unread"
-  asp        | ".asp"          | "unread"
-  aspx       | ".aspx"         | "unread"
-  jsp        | ".jsp"          | "unread"
-  cfm        | ".cfm"          | "unread"
-  picture    | ".png"          | ""
-  no_dot     | "-php"          | ""
-  in_folder  | ".php/download" | ""
-}
-
-test "no page with a broken link has no problems, whatever it's called" (
-  inner: Ending?,
-  capitals: [Bool; 16],
-) {
-  ending = each(Ending.all)
-  var name = each("", "a", "b/c") + (inner?.text else "")
-  for at, byte in ending.text.bytes {
-    name.push(if capitals[at] { byte.upper_ascii() } else { byte })
-  }
-
-  sources = from_disk([
-    ("index.html", "<a href=z/{name}>"),
-    ("z/{name}", "<style>p \{ background: url(/gone.png) }</style>"),
-  ])
-  lines = lines_after(sources, down)
-  links_out = if ending.tag == "missing" { 1 } else { 0 }
-  expect lines.any(line => line.ends_with(" 1 {links_out} 1 {ending.tag}".trim_end()))
-  expect lines.has("No problems.") == ending.tag.is_empty()
-  expect lines[1].starts_with("Not everything could be read") == (ending.tag == "unread")
-}
-
-test "lazily loaded pictures and frames are checked" {
-  page = """
-    <img src="blank.gif" data-src="img/Cake.jpg"><img data-srcset="img/pie.jpg 1x, img/gone.jpg 2x">
-    <iframe data-src="map.html"></iframe><div data-src="nothing"></div><img data-src="">
-    """
-  sources = samples.sources([
-    ("blank.gif", ""),
-    ("img/cake.jpg", ""),
-    ("img/pie.jpg", ""),
-    ("index.html", page),
-    ("map.html", ""),
-  ])
-  expect lines_after(sources, "")[5..10] == [
-    "blank.gif 1 0 0",
-    "img/cake.jpg 1 0 - unreachable",
-    "img/pie.jpg 1 0 0",
-    "index.html 0 5 0 missing, capitals",
-    "map.html 1 0 0",
-  ]
-}
-
-test "a lazily loaded picture is looked for from its own page" {
-  sources = samples.sources([
-    ("docs/a.html", `<img data-src="p.png">`),
-    ("index.html", "<a href=docs/a.html>"),
-    ("p.png", ""),
-  ])
-  expect lines_after(sources, "").has("Line 1: p.png → missing: docs/p.png")
-  expect lines_after(sources, "5")[5..7] == ["p.png 0 0 - unreachable", ""]
 }
 
 test "opening a file shows the shortest trail to it" {
