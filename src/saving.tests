@@ -1,8 +1,11 @@
-// These tests run the real main on a simulated machine, whose files can change while it's open.
+// What s does. The scenarios run the real main on a simulated machine, whose files can change while
+// it's open.
 import sim
+import extra/term_ui as ui
 import server/scenarios { HostProcess, read_file, start_command, wait, write_file }
 import ./main
-import ./screens { played }
+import ./screens { Screen, bakery_after, bakery_frame, bakery_screen, lines_of, played }
+import ./screens { down, escape, right, up }
 
 const report_file = "handover-report.txt"
 const saved = "Saved handover-report.txt"
@@ -178,4 +181,44 @@ test "two copies that save at once leave the whole report of one" with scenarios
     expect now == three_faults_report
       or now == "Missing 0, Anchors 0, Capitals 0, Unreachable 0, Unread 0\n"
   })
+}
+
+test "the key help shows s, even at 60 columns" {
+  var screen = bakery_screen(columns: 60)
+
+  // In an opened file it wraps onto a second row.
+  expect screen.press(each("", "\r")).join(" ").ends_with("s save q quit")
+}
+
+// The screen after each of `presses`, when r can't read the folder and s can't save.
+fn failing_screens(presses: [Str]) -> List<Text> {
+  var screen = Screen { ..bakery_screen(), in_folder: none, can_save: false }
+  presses.map(keys => screen.frame_after(keys).text())
+}
+
+test "what s says goes when a file is opened, the filter changes or r is pressed" {
+  (before, after) = each(("", "\r"), ("", "2"), ("", right), ("", "r"), ("\r", "\r"), ("\r", "r"))
+  expect bakery_after("{before}s").has(saved)
+  expect bakery_after("{before}s{after}") == bakery_after("{before}{after}")
+
+  shown = failing_screens(["{before}s", after])
+  expect shown[0].contains("Not saved: no room.") and not shown[0].contains(saved)
+  expect shown[1] == failing_screens(["{before}{after}"])[0]
+}
+
+test "s keeps the filter, the selection, the focus and the way back" {
+  (before, after) = each(
+    ("5{down}", ""),
+    ("5{down}", "{down}"),
+    ("\r{down}", ""),
+    ("\r{right}", ""),
+    ("2\r\t{up}", "{up}"),
+    ("4\r{down}\r", escape),
+    ("4\r{down}\r", "l"),
+  )
+  with_s = bakery_frame("{before}s{after}")
+  without = bakery_frame("{before}{after}")
+  expect ui.highlighted_text(with_s) == ui.highlighted_text(without)
+  expect lines_of(with_s).filter(line => line != saved and line != "")
+    == lines_of(without).filter(line => line != "")
 }
