@@ -12,7 +12,7 @@ test "capitals matter in a file's name, its extension and its folders" {
   expect locate(["img/logo.png"], written) == :other_capitals(0)
 }
 
-test "so do capitals beyond ASCII, and how an accent is encoded" {
+test "capitals beyond ASCII matter, and so does how an accent is encoded" {
   expect locate(["café.html"], each("CAFÉ.html", "cafe\u{301}.html")) == :other_capitals(0)
   expect locate(["café.html"], "cafe.html") == :missing("cafe.html")
 }

@@ -27,7 +27,7 @@ test "an address that won't go with the folder is a missing target" {
   expect picked(:missing_targets, sources) == ["a.html"]
 }
 
-test "so is one that only looks like a link to another site" {
+test "an address that only looks like a link to another site is a missing target" {
   written = each("https:/example.org/", "https://", "localhost:8000/a.html", "http://localhost./")
   expect picked(:missing_targets, samples.sources([("a.html", "<a href={written}>")])) == ["a.html"]
 }

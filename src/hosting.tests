@@ -54,7 +54,7 @@ fn refusal(written: Str?, was: [Text] = []) -> Mistake? {
   none
 }
 
-test "any other --at is refused, with the reason" {
+test "an --at that isn't a plain, public web address is refused, with the reason" {
   cases: List<(Str, Mistake)> = [
     ("", :not_web),
     ("bakery.example", :not_web),
@@ -282,12 +282,12 @@ test "a path with the wrong capitals is reported, with its right spelling" {
   expect from_docs("{start}/gone.html") == "missing: gone.html"
 }
 
-test "the path is shown only if it's what is wrong" {
+test "the site's path is shown only if it's what is wrong" {
   expect from_docs(each("../A.html", "/bakery/A.html", "//ann.example/bakery/A.html"))
     == "capitals differ from a.html"
 }
 
-test "so is a path that differs in how its accents are encoded" {
+test "a site's path that differs in how its accents are encoded is reported" {
   expect from_docs("/sites/cafe%CC%81/a.html", hosted_at("https://ann.example/sites/café"))
     == "capitals or accent encodings differ from /sites/café/a.html"
 }

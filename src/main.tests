@@ -40,13 +40,13 @@ test "the terminal is put back after SIGTERM" {
   expect Terminal.mode is :normal and Signals.exit_signal == :term
 }
 
-test "it says so if there's no terminal" {
+test "the program says so if there's no terminal" {
   run_as_written()
   Terminal.attached = false
   expect main() == 1 and Log.lines.any(line => line.contains("can't use the terminal"))
 }
 
-test "it says so if the folder isn't there" with Env = FakeEnv { arguments: ["nowhere"] } {
+test "the program says so if the folder isn't there" with Env = FakeEnv { arguments: ["nowhere"] } {
   run_as_written()
   expect main() == 1 and Log.lines == [`handover: "nowhere": no such file or folder`]
 }
@@ -106,7 +106,7 @@ test "control characters in a site never reach the terminal" {
   for shown in ["top", "name", "words", "address", "#part"] { expect Stdout.out.contains(shown) }
 }
 
-test "nor do those on the command line" {
+test "control characters on the command line never reach the terminal" {
   run_as_written()
   control = each(controls)
   Env.arguments = ["site", "--home", "home{control}~"]

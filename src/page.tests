@@ -14,7 +14,7 @@ test "links are clicks, frames open by themselves, and the rest is loaded" {
     == ["loads a"]
 }
 
-test "so are the rarer places for an address" {
+test "an address is found in the rarer places for one, with its way" {
   (tag, way) = each(
     ("<button formaction=a>", "click"),
     ("<input formaction=a>", "click"),

@@ -99,7 +99,7 @@ fn save_bakery(top: Path) -> Text? {
   none
 }
 
-test "it isn't saved in the site's folder or below it, however that's named" {
+test "a report isn't saved in the site's folder or below it, however that's named" {
   run_as_written()
   Fs.write_file(file_name, "a file of the site")
   file_details.make_symlink(".", "alias")
@@ -116,14 +116,14 @@ test "it isn't saved in the site's folder or below it, however that's named" {
   expect Fs.files == before
 }
 
-test "it's saved beside a site whose name begins in the same way, or one that's gone" {
+test "a report is saved beside a site whose name begins in the same way, or one that's gone" {
   run_as_written()
   if each(false, true) { Fs.write_file("handover/index.html", "") }
   expect save_bakery("handover") is none
   expect io.read_text(file_name) == text(Site.of(samples.bakery()))
 }
 
-test "it isn't saved through a symbolic link" {
+test "a report isn't saved through a symbolic link" {
   run_as_written()
   Fs.write_file("site/index.html", "home")
   Fs.write_file("diary.txt", "private")

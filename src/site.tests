@@ -63,7 +63,7 @@ test "a link with the wrong capitals leads somewhere only on a laptop" {
   expect clicks(site) == [0, none] and site.laptop_trails.clicks_to(1) == 1
 }
 
-test "so does a home page with the wrong capitals" {
+test "a home page with the wrong capitals is the start only on a laptop" {
   site = site_of([("Index.html", "")])
   expect site.home == :other_capitals(0)
   expect clicks(site) == [none] and site.laptop_trails.clicks_to(0) == 0
