@@ -1,5 +1,6 @@
 import ./samples
-import ./screens { Screen, bakery_after, down, escape, lines_after, right, up }
+import ./screens { Screen, bakery_after, lines_after }
+import ./screens { backspace, down, end_key, escape, home_key, right, up }
 
 test "opening a file shows the shortest trail to it" {
   expect bakery_after("2\r")[1] == "menu/index.html (page)"
@@ -131,6 +132,24 @@ test "Enter follows a link in either direction, or a step of the trail" {
 test "Esc goes back to where the user was, and l goes to the list" {
   expect bakery_after("\r{down}\r{escape}") == bakery_after("\r{down}")
   expect bakery_after("4\r\r\rl") == bakery_after("4")
+}
+
+test "a long trail shows its last steps, and scrolls to its start" {
+  names = List.filled_by(31, at => if at == 0 { "index.html" } else { "p{at.zero_pad(2)}.html" })
+  texts = names[1..].map(next => "<a href={next}>") + [""]
+  var screen = Screen.new(samples.site_of(List.filled_by(31, at => (names[at][..], texts[at][..]))))
+  steps = names[1..].map(name => "click line 1 → {name}")
+
+  opened = screen.press("{end_key}\r")
+  expect opened[1] == "p30.html (page)" and opened[2].contains("Shortest trail: 30 clicks")
+
+  // The ┃ is the scrollbar's thumb.
+  expect opened[3..9] == steps[24..29] + ["{steps[29]} ┃"] and opened[9].starts_with("╰")
+  expect screen.press("\t{home_key}")[3..9] == [copy "start index.html ┃"] + steps[..5]
+  expect screen.press("\r")[1] == "index.html (page)"
+
+  list = screen.frame_after(backspace + backspace)
+  expect list.text().contains("All 31") and ui.highlighted_text(list).contains("p30.html")
 }
 
 test "a file with no links at all can be opened and left" {

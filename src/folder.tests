@@ -1,7 +1,8 @@
 import file_details
 import system { FakeDisk }
-import ./samples { from_disk }
+import ./samples { from_disk, report_lines }
 import ./screens { down, lines_after }
+import ./site { Site }
 
 with Fs, Disk, FileInfo, FileControl = FakeDisk.new()
 
@@ -50,6 +51,26 @@ test "a symbolic link isn't followed" {
   sources = read_all("site")
   expect sources.size == 3 and sources[0].contents.is_empty()
   expect unread(sources).map(((path, _)) => copy path) == ["alias.html", "loop"]
+}
+
+test "a link to a symbolic link is fine, and one to a file below it is missing" {
+  run_as_written()
+  Fs.write_file("site/index.html", `<a href="a.pdf">a</a>` + "\n" + `<img src="pics/p.png">`)
+  Fs.write_file("site/img/p.png", "")
+  file_details.make_symlink("img", "site/pics")
+  file_details.make_symlink("nowhere", "site/a.pdf")
+  expect report_lines(Site.of(read_all("site"))) == [
+    "Missing 1, Anchors 0, Capitals 0, Unreachable 2, Unread 2",
+    "a.pdf",
+    "  Not read: it's a symbolic link, which may not survive the handover.",
+    "img/p.png",
+    "  Unreachable: no other page or style sheet links here.",
+    "index.html",
+    "  Line 2: pics/p.png → missing: pics/p.png",
+    "pics",
+    "  Not read: it's a symbolic link, which may not survive the handover.",
+    "  Unreachable: no other page or style sheet links here.",
+  ]
 }
 
 test "a folder that isn't there is a failure" {

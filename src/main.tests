@@ -1,6 +1,7 @@
 // These tests run the real main on a fake terminal. Time is simulated, so waiting takes no time.
 import sockets { FakeSignals }
 import system { FakeDisk, FakeEnv, FakeLog, FakeStdin, FakeStdout }
+import tasks
 import unix { FakeTerminal }
 import ./screens { lines_of, played }
 
@@ -127,6 +128,28 @@ test "looking at a site changes nothing on the disk" {
   expect main() == 0 and Fs.files == before and Fs.changes_tried == 0
 }
 
+test "if the folder is renamed while it's open, r keeps the old results and s saves them" {
+  run_as_written()
+  Fs.write_file("shop/index.html", `<a href="gone.html">`)
+  Env.arguments = ["shop"]
+  for at, key in ["r", "s", "q"] { Stdin.after(1s * (at + 2), key) }
+  (exit_code, _) = tasks.all(
+    () => main(),
+    () => {
+      _ = tasks.sleep(1s)
+      io.rename("shop", "renamed")
+    },
+  )
+
+  expect exit_code == 0 and last_screen().has("Saved handover-report.txt")
+  expect last_screen()[1].starts_with("These are the old results")
+  expect io.read_text(report.file_name).lines() == [
+    "Missing 1, Anchors 0, Capitals 0, Unreachable 0, Unread 0",
+    "index.html",
+    "  Line 1: gone.html → missing: gone.html",
+  ]
+}
+
 test "a wrong command line exits with 2" with Env = FakeEnv { arguments: [] } {
   run_as_written()
   expect main() == 2
@@ -179,6 +202,27 @@ test "control characters in --at never reach the terminal" {
   Stdin.after(1s, "q")
   expect main() == 0 and Stdout.out.contains("ann.example/path")
   expect_no_control(Stdout.out, control)
+}
+
+test "--at, --bare-pages and --home work together with PHP index pages" {
+  run_as_written()
+  links = ["/bakery", "/Bakery/blog/", "https://ann.example/bakery/blog/#x"]
+  Fs.write_file("shop/blog.html", links.map(link => "<a href='{link}'>\n").join(""))
+  for page in ["index.php", "blog/index.php"] { Fs.write_file("shop/{page}", "") }
+  Env.arguments = ["shop", "--at", "https://ann.example/bakery/", "--bare-pages", "--home", "blog"]
+  Stdin.after(1s, "s")
+  Stdin.after(2s, "q")
+  expect main() == 0
+  for row in ["blog.html 0 3 0 capitals", "blog/index.php 2 0 1 unread", "index.php 1 0 1 unread"] {
+    expect last_screen().has(row)
+  }
+
+  expect io.read_text(report.file_name).lines()[..4] == [
+    "Missing 0, Anchors 0, Capitals 1, Unreachable 0, Unread 2",
+    "blog.html",
+    "  Line 2: /Bakery/blog/ → capitals differ from /bakery/blog/index.php",
+    "blog/index.php",
+  ]
 }
 
 test "the options apply before and after r" {

@@ -174,6 +174,13 @@ test "an anchor is an id or a link's name, with the same capitals" {
   expect not page.has_anchor(each("team", "email", "gone:~:text=hello"))
 }
 
+test "the links and anchors inside a <template> count" {
+  page = `<template><a href="a.html">a</a><p id="x"></p></template><a href="#x">x</a>`
+  built = samples.site_of([("a.html", ""), ("index.html", page)])
+  expect samples.report_lines(built) == [samples.clean]
+  expect samples.row(built, "index.html") == (0, 2, 0) and samples.row(built, "a.html") == (1, 0, 1)
+}
+
 test "any text can be scanned" (text: Str) {
   _ = scan(text, each(Syntax.all))
   _ = srcset_addresses(text)

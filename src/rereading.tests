@@ -1,7 +1,7 @@
 // What r does: it reads the folder again, and keeps the user's place.
 import extra/term_ui as ui
 import ./samples
-import ./screens { Screen, bakery_after, bakery_frame, bakery_screen, down, escape }
+import ./screens { Screen, backspace, bakery_after, bakery_frame, bakery_screen, down, escape }
 import ./site { Site }
 
 test "r reads the folder again, and keeps the user's place" {
@@ -36,6 +36,17 @@ test "after r, going back passes through the opened files that are still there" 
     == ["c.html (page)", "b.html (page)", "a.html (page)", "the list"]
   expect way_back_after_r(deleted: "b.html")
     == ["c.html (page)", "a.html (page)", "the list", "the list"]
+}
+
+test "after r, a file that's now next to itself on the way back is shown once" {
+  kept: List<(Str, Str)> = [("a.html", "<a href=b.html>"), ("index.html", "<a href=a.html>")]
+  var screen = Screen.new(samples.site_of(kept + [("b.html", "<a href=a.html>")]))
+  for name in ["a.html", "b.html", "a.html"] { expect screen.press("\r")[1] == "{name} (page)" }
+
+  screen.in_folder = samples.site_of(kept)
+  lines = screen.press("r")
+  expect lines[1] == "a.html (page)" and lines.has("Line 1: b.html → missing: b.html")
+  expect screen.press(backspace)[1].starts_with("All 2 ")
 }
 
 test "if the folder can't be read again, the screen says that its results are old" {

@@ -13,6 +13,9 @@ pub const up = "\x1b[A"
 pub const down = "\x1b[B"
 pub const right = "\x1b[C"
 pub const escape = "\x1b"
+pub const backspace = "\x7f"
+pub const home_key = "\x1b[H"
+pub const end_key = "\x1b[F"
 
 pub data Screen {
   app: App,

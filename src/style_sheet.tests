@@ -111,6 +111,15 @@ test "no comment, statement or other <style> makes an @import late" {
   expect report_lines(built) == [clean] and row(built, "index.html") == (0, 3, 0)
 }
 
+test "a late @import that lacks its quotes is only said to be late" {
+  css = "p \{ }\n@import url(d e.css);"
+  expect report_lines(site_of([("a.css", css), ("index.html", "<link href=a.css>")])) == [
+    "Missing 1, Anchors 0, Capitals 0, Unreachable 0, Unread 0",
+    "a.css",
+    "  Line 2: d e.css → browsers ignore an @import after other rules",
+  ]
+}
+
 // What may stand beside an @import. Some leave a rule open, so that the @import is inside it.
 table Css        | text: Str                               | has_braces: Bool {
   comment        | `/* p { } */`                           | false
@@ -191,6 +200,17 @@ test "an address in a @namespace or in a condition is no link" {
     "  Line 4: real.svg → missing: real.svg",
   ]
   expect row(built, "index.html") == (0, 2, 0) and row(built, "b.css") == (1, 0, 0)
+}
+
+test "a condition whose bracket is never closed takes in the rest of its style sheet" {
+  css = """
+    p \{ background: url(one.png) }
+    @supports (display: grid \{ p \{ background: url(two.png) } }
+    a \{ background: url(three.png) }
+    """
+  built = site_of([("a.css", css), ("index.html", "<link href=a.css>")])
+  expect row(built, "a.css") == (1, 1, 0)
+  expect report_lines(built)[1..] == ["a.css", "  Line 1: one.png → missing: one.png"]
 }
 
 // Conditions, each with an address that isn't fetched. Some have marks that could seem to end one.
