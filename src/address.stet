@@ -2,27 +2,11 @@
 // it's known where the folder will be, the hosting module takes it from there.
 import addr
 import system
+import ./flaw { Flaw }
 
 // A place in the folder, which may or may not exist. `name` is empty if the address ends in a
 // slash.
 pub data Place { folders: List<Text>, name: Text }
-
-// Why an address can't be trusted to work, whatever files there are.
-pub table Flaw    | explanation: Str {
-  above_top       | "climbs out of the folder"
-  escaped_slash   | "%2F isn't a slash on every server"
-  // A file: address, a Windows path or localhost.
-  this_computer   | "only works on the author's computer"
-  private_network | "only works on a private network"
-  // As in https:/example.org, which an https server takes for a path of its own.
-  no_host         | "doesn't begin with https:// and a host"
-  unquoted        | "browsers ignore this url() unless it's in quotes"
-  late_import     | "browsers ignore an @import after other rules"
-  no_delay        | "browsers ignore a redirect with no delay"
-  leaves_folder   | "leaves the site's folder"
-  other_base      | "its <base> is on another host"
-  old_host        | "still points to an old host"
-}
 
 pub type Destination =
   | inside(Place)
@@ -82,17 +66,16 @@ pub fn resolve(base: Destination, address: Str) -> Destination {
     is_end_of_walk(place.folders, address.parts('/'), result)
   }
 
-  // No base moves the top of the site, unless it's on another computer.
+  // No base moves the top of the site, unless it's on another host.
   claim if is_plain(address)
       and address[0] == '/'
-      and base is not :flawed(:this_computer | :private_network | :other_base) | :elsewhere {
+      and not is_on_another_host(base)
+      and base is not :elsewhere {
     is_end_of_walk([], address.bytes[1..].parts('/'), result)
   }
 
   // A base that's known not to be on the site's host spoils an address, even one from the top.
-  claim if is_plain(address) and base is :flawed(:this_computer | :private_network | :other_base) {
-    result == base
-  }
+  claim if is_plain(address) and is_on_another_host(base) { result == base }
 
   // An address that ends in a slash names a folder, and never a file.
   claim if is_plain(address) and address.ends_with("/") and result is :inside(place) {
@@ -110,7 +93,10 @@ pub fn resolve(base: Destination, address: Str) -> Destination {
   if written.starts_with(`\\`) { return :flawed(:this_computer) }
   if split_scheme(path) is some((scheme, rest)) { return with_scheme(scheme.lower_ascii(), rest) }
   if path.starts_with("//") { return with_scheme("https", path) }
-  if base is :flawed(:this_computer | :private_network | :other_base) | :elsewhere { return base }
+  if base is :elsewhere or (base is :flawed(why) and why.puts_base_on_another_host()) {
+    return base
+  }
+
   if path.strip_prefix("/") is some(from_top) { return follow([], from_top) }
   :inside(place) = base else return base
   if path.is_empty() { return base }
@@ -293,6 +279,11 @@ fn walk(start: [Text], steps: [Text]) -> Destination {
 pub fn has_scheme_or_host(address: Str) -> Bool {
   path = without_query(without_spacing(address))
   split_scheme(path) is not none or path.starts_with("//")
+}
+
+// The claims' own word for this, so that a slip in Flaw can't change them too.
+spec fn is_on_another_host(base: Destination) -> Bool {
+  base is :flawed(:this_computer | :private_network | :other_base)
 }
 
 // An address such as ../img/Logo-2.png or /menu/, with no host, escape, query or #part.

@@ -2,7 +2,8 @@
 // disk, so the answer is the same on a laptop that ignores capitals.
 import unicode
 import unicode/forms
-import ./address { Destination, Flaw, Place }
+import ./address { Destination, Place }
+import ./flaw { Flaw }
 
 // A file is known by its position in the catalog's paths.
 pub type Target =

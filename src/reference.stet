@@ -1,5 +1,5 @@
 // An address as it's written in a page or a style sheet.
-import ./address { Flaw }
+import ./flaw { Flaw }
 
 // How a visitor gets to what an address names.
 pub table Way | label: Str {
