@@ -1,5 +1,3 @@
-// Which hosts are the author's computer or on a private network, and which are public.
-import addr
 import ./address { Destination, Place, base_of, resolve }
 import ./samples { from_file }
 import ./screens { lines_after }
@@ -14,6 +12,12 @@ test "some addresses only work on the author's computer" {
     "http://[::1]:80",
   )
   expect from_file("a.html", address) is :flawed(:this_computer)
+}
+
+test "the author's computer isn't known behind an escape or a wide dot" {
+  host = each("127。0。0。1:8000", "127%2e0.0.1", "app%2elocalhost")
+  expect from_file("a.html", "http://{host}/") is :elsewhere
+  expect from_file("a.html", "http://%6cocalhost/") is :flawed(:private_network)
 }
 
 test "a web address goes unchecked only if it has its slashes, and a host that others can reach" {

@@ -4,6 +4,7 @@ import url
 import ./address { Destination, Full, Place }
 import ./catalog { are_alike, letters, loosely }
 import ./folder { has_page_ending }
+import ./host { host_name, is_public }
 
 pub data Hosting {
   live: Live? = none,
@@ -90,7 +91,7 @@ fn Live.is_host_of(self, full: Full) -> Bool {
 }
 
 // Hosts match if their keys are equal.
-fn host_key(host: Str) -> Text { copy loosely(address.host_name(host)).trim_prefix("www.") }
+fn host_key(host: Str) -> Text { copy loosely(host_name(host)).trim_prefix("www.") }
 
 // Follows the path of a full address on the site's host.
 fn Live.follow(self, path: Str) -> Destination {
@@ -216,7 +217,7 @@ fn Live.read(written: Str) -> Live {
   if (authority.cut_last(']').1 else authority).has(':') { fail Mistake.has_port }
 
   host = only_host(authority) else fail Mistake.no_host
-  if not address.is_public(host) { fail Mistake.private_host }
+  if not is_public(host) { fail Mistake.private_host }
 
   full = address.split_full(written) else panic("it has a host")
   :inside(top) = address.follow([], full.path) else fail Mistake.bad_path
@@ -232,7 +233,7 @@ fn only_host(written: Str) -> Str? {
     return if ipv6.has(':') and addr.parse(ipv6) is not none { ipv6 } else { none }
   }
 
-  if address.host_name(written).split('.').all(label => is_label(label)) { written } else { none }
+  if host_name(written).split('.').all(label => is_label(label)) { written } else { none }
 }
 
 fn is_label(text: Str) -> Bool {
