@@ -9,6 +9,7 @@ import extra/term_ui as ui
 import ./app { App }
 import ./folder
 import ./hosting { Hosting }
+import ./hosting_options
 import ./report
 import ./site { Site }
 import ./view
@@ -52,7 +53,7 @@ fn run_on_screen(edit app: App, options: Options, hosting: Hosting) -> ui.Ending
 
 fn main() -> u8 {
   options = cli.read<Options>("handover") catch e { return cli.report(e) }
-  hosting = Hosting.read(options.at, options.was, options.bare_pages) catch mistake {
+  hosting = hosting_options.read(options.at, options.was, options.bare_pages) catch mistake {
     return cli.report(cli.invalid("handover", mistake.message))
   }
 

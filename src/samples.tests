@@ -4,6 +4,7 @@ import ./address { Destination }
 import ./catalog { Target }
 import ./folder { Source }
 import ./hosting { Hosting }
+import ./hosting_options
 import ./report
 import ./site { Site }
 import ./wording
@@ -32,7 +33,7 @@ pub fn site_of(files: [(Str, Str)], hosting: Hosting = Hosting {}) -> Site {
 
 // What --at and --was give.
 pub fn hosted_at(written: Str, was: [Text] = []) -> Hosting {
-  Hosting.read(written, was) catch _ { panic("it's valid") }
+  hosting_options.read(written, was) catch _ { panic("it's valid") }
 }
 
 // A site with one of each problem.
