@@ -1,6 +1,6 @@
 // Works out where an address leads, as a browser would if the folder were the top of a website. If
 // it's known where the folder will be, the hosting module takes it from there.
-import system
+import ./address_parts { Parts, has_plain_bytes, has_scheme_or_host, percent_decoded }
 import ./flaw { Flaw }
 import ./host { is_loopback, is_private }
 
@@ -56,8 +56,8 @@ pub fn base_of(path: Str, base_href: Str?, top: [Text] = []) -> Destination {
   if base is not :elsewhere { return base }
 
   // Another host is taken for the one that will serve this folder, or no link would be checked.
-  full = split_full(written) else return file
-  follow([], full.path)
+  parts = Parts.of(written)
+  if parts.authority is none { file } else { follow([], parts.path) }
 }
 
 // Resolves `address` from `base`, which is that of the file that contains it.
@@ -87,113 +87,33 @@ pub fn resolve(base: Destination, address: Str) -> Destination {
 
   claim if result is :elsewhere and base is not :elsewhere { has_scheme_or_host(address) }
 
-  written = without_spacing(address)
-  path = without_query(written)
-
-  if written.starts_with(`\\`) { return :flawed(:this_computer) }
-  if split_scheme(path) is some((scheme, rest)) { return with_scheme(scheme.lower_ascii(), rest) }
-  if path.starts_with("//") { return with_scheme("https", path) }
+  parts = Parts.of(address)
+  if not parts.is_relative() { return resolve_full(parts) }
   if base is :elsewhere or (base is :flawed(why) and why.puts_base_on_another_host()) {
     return base
   }
 
-  if path.strip_prefix("/") is some(from_top) { return follow([], from_top) }
+  if parts.path.strip_prefix("/") is some(from_top) { return follow([], from_top) }
   :inside(place) = base else return base
-  if path.is_empty() { return base }
-  follow(place.folders, path)
+  if parts.path.is_empty() { return base }
+  follow(place.folders, parts.path)
 }
 
-// The parts of an address that has a host. `path` is from the host's top, with no first slash.
-pub data Full {
-  is_web: Bool,  // whether it begins with http:, https: or //
-  host: Text,
-  port: Text,
-  path: Text,
-}
-
-// Returns none if the address has no // for a host to follow.
-pub fn split_full(address: Str) -> Full? {
-  whole = without_query(without_spacing(address))
-  (scheme, rest) = split_scheme(whole) else ("https", whole[..])
-  (host, port, path) = try split_host(rest)
-  Full { is_web: scheme.lower_ascii() is "http" | "https", host, port, path }
-}
-
-// Returns what follows the #, as it's written.
-pub fn fragment(address: Str) -> Text { copy (without_spacing(address).cut('#').1 else "") }
-
-// Decodes each %XX. As in a browser, any other % stands for itself.
-pub fn percent_decoded(text: Str) -> Text {
-  claim if has_plain_bytes(text) { result == text }
-
-  var bytes = List<u8>(), at = 0
-  while at < text.size {
-    invariant if has_plain_bytes(text) { at <= text.size and bytes == text.bytes[..at] }
-
-    if text[at] == '%' and text.bytes.slice(at, at + 3)?.percent_decode() is some([byte]) {
-      bytes.push(byte)
-      at += 3
-    } else {
-      bytes.push(text[at])
-      at += 1
-    }
-  }
-
-  system.decode_file_name(bytes)
-}
-
-const spacing = ascii_set_where(c => c <= ' ')
-const scheme_bytes = ascii_set_where(c => c is 'a'..='z' | 'A'..='Z' | '0'..='9' | '+' | '-' | '.')
-
-// Browsers ignore spaces around an address, and tabs and line breaks anywhere in it.
-fn without_spacing(address: Str) -> Text {
-  claim if has_plain_bytes(address) { result == address }
-
-  address.trim_chars(spacing).replace("\t", "").replace("\n", "").replace("\r", "")
-}
-
-// Drops the #part too. Browsers take a backslash for a slash.
-fn without_query(address: Str) -> Text {
-  claim if has_plain_bytes(address) { result == address }
-
-  address.cut('#').0.cut('?').0.replace("\\", "/")
-}
-
-fn split_scheme(address: Str) -> (Str, Str)? {
-  claim if has_plain_bytes(address) { result is none }
-
-  (scheme, rest) = address.cut(':')
-  first = try scheme.get(0)
-  if not first.is_letter() or scheme.skip(0, scheme_bytes) < scheme.size { return none }
-  (scheme, try rest)
-}
-
-// `rest` is what follows the scheme's colon.
-fn with_scheme(scheme: Str, rest: Str) -> Destination {
-  is_drive = scheme.size == 1
-  host = split_host(rest)?.0 else ""
-  if is_drive or scheme == "file" or is_loopback(host) { return :flawed(:this_computer) }
-  if scheme is "http" | "https" {
+// An address that has a scheme or a host needs no base. It's flawed, or else it's elsewhere.
+pub fn resolve_full(parts: Parts) -> Destination {
+  scheme = parts.scheme else ""
+  host = parts.authority?.host() else ""
+  is_windows_path = scheme.size == 1 or parts.is_windows_share
+  if is_windows_path or scheme == "file" or is_loopback(host) { return :flawed(:this_computer) }
+  if parts.has_web_scheme() {
     if host.is_empty() { return :flawed(:no_host) }
     if is_private(host) { return :flawed(:private_network) }
   }
 
   // A browser takes the host of example.org:8000 for a scheme, as it does the tel of tel:8000.
-  has_port = rest.cut('/').0.parse_digits(10) is not none
+  has_port = parts.authority is none and parts.path.cut('/').0.parse_digits(10) is not none
   if has_port and (scheme == "localhost" or scheme.has('.')) { return :flawed(:no_host) }
   :elsewhere
-}
-
-// Splits //ann@host:8000/path into its host, port and path. Browsers pass over any further slashes.
-fn split_host(address: Str) -> (Str, Str, Str)? {
-  if not address.starts_with("//") { return none }
-
-  (authority, path) = address[address.skip(0, "/")..].cut('/')
-  (before_at, after_at) = authority.cut_last('@')
-  host_and_port = after_at else before_at
-  host = host_and_port.strip_prefix("[")?.cut(']').0 else host_and_port.cut(':').0
-  port = (host_and_port.cut_last(']').1 else host_and_port).cut(':').1
-  (host, port else "", path else "")
 }
 
 // Follows a relative path from the folder `start`.
@@ -231,12 +151,6 @@ fn walk(start: [Text], steps: [Text]) -> Destination {
   :inside(Place { folders, name })
 }
 
-// Only claims use this. It isn't a spec function, so that they can assume that it returns.
-pub fn has_scheme_or_host(address: Str) -> Bool {
-  path = without_query(without_spacing(address))
-  split_scheme(path) is not none or path.starts_with("//")
-}
-
 // The claims' own word for this, so that a slip in Flaw can't change them too.
 spec fn is_on_another_host(base: Destination) -> Bool {
   base is :flawed(:this_computer | :private_network | :other_base)
@@ -245,12 +159,6 @@ spec fn is_on_another_host(base: Destination) -> Bool {
 // An address such as ../img/Logo-2.png or /menu/, with no host, escape, query or #part.
 pub spec fn is_plain(address: [u8]) -> Bool {
   address.size > 0 and has_plain_bytes(address) and not address.starts_with("//")
-}
-
-spec fn has_plain_bytes(text: [u8]) -> Bool {
-  every byte in text {
-    byte is 'a'..='z' | 'A'..='Z' | '0'..='9' | '-' | '_' | '.' | '/'
-  }
 }
 
 // Whether `steps` lead from the folder `start` to `destination`. A last step that's a name is the

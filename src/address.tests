@@ -47,12 +47,6 @@ test "other sites and schemes are elsewhere" {
   expect from_file("a.html", address) is :elsewhere
 }
 
-expect fragment("a.html?b#c#d ") == "c#d" and fragment("a.html") == ""
-
-test "a file is found by its escaped name, whatever bytes that has" (name: List<u8>) {
-  expect percent_decoded(name.percent_encode()) == system.decode_file_name(name)
-}
-
 test "any text can be resolved" (file: Str, address: Str) { _ = from_file(file, address) }
 
 test "short paths lead where the url library says" {

@@ -1,6 +1,6 @@
 // Judges by its spelling whether a host is the author's computer, on a private network or public.
 import addr
-import ./address { percent_decoded }
+import ./address_parts { percent_decoded }
 
 pub fn is_public(host: Str) -> Bool { not is_loopback(host) and not is_private(host) }
 

@@ -1,6 +1,7 @@
 // How the folder will be served, and where an address leads when it's served that way.
 import url
-import ./address { Destination, Full, Place }
+import ./address { Destination, Place }
+import ./address_parts { Parts, has_scheme_or_host, percent_decoded }
 import ./catalog { are_alike, letters, loosely }
 import ./host { host_name }
 
@@ -39,10 +40,9 @@ pub fn Hosting.resolve(self, base: Destination, written: Str) -> Destination {
   // A full address on the site's host leads where its path would, unless that's to a neighbor.
   claim if @live is some(live)
       and address.resolve(base, written) is :elsewhere
-      and address.split_full(written) is some(full)
-      and live.is_host_of(full)
+      and live.is_host_of(Parts.of(written))
       and not live.old_hosts.has(live.host)
-      and address.follow([], full.path) is :inside(place) {
+      and address.follow([], Parts.of(written).path) is :inside(place) {
     @serves(place, if result is :elsewhere { :flawed(:leaves_folder) } else { result })
   }
 
@@ -52,14 +52,13 @@ pub fn Hosting.resolve(self, base: Destination, written: Str) -> Destination {
   }
 
   // Only an address that names a scheme or a host can go unchecked.
-  claim if result is :elsewhere and base is not :elsewhere { address.has_scheme_or_host(written) }
+  claim if result is :elsewhere and base is not :elsewhere { has_scheme_or_host(written) }
 
   // No option clears a flaw, such as being on a private network, and an old host is always one.
   claim if address.resolve(base, written) is :flawed(_) { result is :flawed(_) }
   claim if @live is some(live)
-      and address.split_full(written) is some(full)
-      and full.is_web
-      and live.old_hosts.has(host_key(full.host)) {
+      and Parts.of(written).web_host() is some(host)
+      and live.old_hosts.has(host_key(host)) {
     result is :flawed(:old_host)
   }
 
@@ -67,9 +66,10 @@ pub fn Hosting.resolve(self, base: Destination, written: Str) -> Destination {
   live = @live else return on_host
   if on_host is :inside(place) { return live.in_folder(place) }
 
-  full = address.split_full(written) else return on_host
-  if full.is_web and live.old_hosts.has(host_key(full.host)) { return :flawed(:old_host) }
-  if on_host is :elsewhere and live.is_host_of(full) { live.follow(full.path) } else { on_host }
+  parts = Parts.of(written)
+  host = parts.web_host() else return on_host
+  if live.old_hosts.has(host_key(host)) { return :flawed(:old_host) }
+  if on_host is :elsewhere and live.is_host_of(parts) { live.follow(parts.path) } else { on_host }
 }
 
 // A file's path from the top of the host.
@@ -79,13 +79,17 @@ pub fn Live.path_of(self, file: Str) -> Text {
 
 // A private host doesn't count, since it has a flaw of its own.
 fn Live.is_another_hosts(self, written: Str) -> Bool {
-  full = address.split_full(written) else return false
-  address.resolve(address.base_of("", none), written) is :elsewhere and not @is_host_of(full)
+  parts = Parts.of(written)
+  parts.authority is not none
+    and address.resolve_full(parts) is :elsewhere
+    and not @is_host_of(parts)
 }
 
-fn Live.is_host_of(self, full: Full) -> Bool {
-  has_usual_port = full.port.is_empty() or full.port.parse_digits(10) is some(80 | 443)
-  full.is_web and has_usual_port and host_key(full.host) == @host
+fn Live.is_host_of(self, parts: Parts) -> Bool {
+  host = parts.web_host() else return false
+  port = parts.authority?.port() else ""
+  has_usual_port = port.is_empty() or port.parse_digits(10) is some(80 | 443)
+  has_usual_port and host_key(host) == @host
 }
 
 // Hosts match if their keys are equal.
@@ -104,7 +108,7 @@ fn Live.follow(self, path: Str) -> Destination {
 // Whether a browser takes `path` outside the site's folder. It stops at the top of the host, and
 // takes %2F for part of a name. Neither is this site's fault if the address is a neighbor's.
 fn Live.is_neighbors(self, path: Str) -> Bool {
-  names = url.remove_dot_segments("/{path}").split('/').map(step => address.percent_decoded(step))
+  names = url.remove_dot_segments("/{path}").split('/').map(step => percent_decoded(step))
   @in_folder(Place { folders: names, name: "" }) is :flawed(:leaves_folder)
 }
 
@@ -134,7 +138,7 @@ fn Live.in_folder(self, place: Place) -> Destination {
 // No <base> gets an address passed as outside the site, unless that has a scheme or a host.
 pub proof fn no_base_hides_an_address(hosting: Hosting, path: Str, base_href: Str?, written: Str) {
   claim if hosting.resolve(hosting.base_of(path, base_href), written) is :elsewhere {
-    address.has_scheme_or_host(written) and not address.is_plain(written)
+    has_scheme_or_host(written) and not address.is_plain(written)
   }
 }
 

@@ -1,6 +1,7 @@
 // Checks the options that say how the folder will be served: --at, --was and --bare-pages.
 import addr
 import ./address
+import ./address_parts { Parts }
 import ./folder { has_page_ending }
 import ./host { host_name, is_public }
 import ./hosting { Hosting, Live, host_key }
@@ -39,20 +40,20 @@ pub fn read(at: Str?, was: [Text] = [], has_bare_pages: Bool = false) -> Hosting
 
 // A browser would put up with more, but a slip here would change the verdict on every link.
 fn read_at(written: Str) -> Live {
-  (scheme, some(rest)) = written.cut_text("://") else fail Mistake.not_web
-  if scheme.lower_ascii() is not "http" | "https" { fail Mistake.not_web }
-  if rest.has('#') { fail Mistake.has_part }
-  if rest.has('?') { fail Mistake.has_query }
+  parts = Parts.as_written(written)
+  authority = parts.authority else fail Mistake.not_web
+  if parts.scheme is not some("http" | "https") { fail Mistake.not_web }
+  if written.has('#') { fail Mistake.has_part }
+  if written.has('?') { fail Mistake.has_query }
+  if authority.has_extra_slashes { fail Mistake.no_host }
+  if authority.has_user { fail Mistake.has_user }
+  if authority.port() is not none { fail Mistake.has_port }
 
-  (authority, _) = rest.cut('/')
-  if authority.has('@') { fail Mistake.has_user }
-  if (authority.cut_last(']').1 else authority).has(':') { fail Mistake.has_port }
-
-  host = only_host(authority) else fail Mistake.no_host
+  host = only_host(authority.host_and_port) else fail Mistake.no_host
   if not is_public(host) { fail Mistake.private_host }
 
-  full = address.split_full(written) else panic("it has a host")
-  :inside(top) = address.follow([], full.path) else fail Mistake.bad_path
+  // The path is read as a link's is, since links will be matched with it.
+  :inside(top) = address.follow([], Parts.of(written).path) else fail Mistake.bad_path
   if has_page_ending(top.name) { fail Mistake.names_a_page }
 
   folders = (top.folders + [top.name]).filter(name => not name.is_empty())

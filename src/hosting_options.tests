@@ -37,6 +37,8 @@ test "an --at that isn't a plain, public web address is refused, with the reason
     ("https://[2001:db8::1]:80/", :has_port),
     ("https://", :no_host),
     ("https:///bakery.example", :no_host),
+    ("https:///ann@bakery.example:80", :no_host),
+    (`https://bakery.example\shop`, :no_host),
     ("https://bakery..example", :no_host),
     ("https://my bakery.example", :no_host),
     ("https://*.example", :no_host),

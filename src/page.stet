@@ -1,6 +1,6 @@
 // Finds the addresses and the anchors in HTML.
 import html
-import ./address
+import ./address_parts
 import ./reference { Handling, Reference, Way }
 import ./style_sheet
 import ./tokens { Syntax, Tokens }
@@ -59,7 +59,7 @@ pub fn scan(text: Str, syntax: Syntax = :html) -> Page {
 pub fn Page.has_anchor(self, fragment: Str) -> Bool {
   // What follows :~: is text to search for.
   name = fragment.cut_text(":~:").0
-  decoded = address.percent_decoded(name)
+  decoded = address_parts.percent_decoded(name)
   name.is_empty()
     or decoded.equals_no_case_ascii("top")
     or @anchors.has(name)

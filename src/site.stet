@@ -1,5 +1,6 @@
 // A site's files and the links between them. Each is known by its position in the Site's list.
 import ./address { Destination }
+import ./address_parts { fragment }
 import ./catalog { Catalog, Target }
 import ./decoding
 import ./folder { Kind, Source }
@@ -150,7 +151,7 @@ pub spec fn is_followed(link: Link, sources: [Source], hosting: Hosting) -> Bool
         and sources.get(to) is some(other)
         and other.kind is :page
         and other.why_unread is none
-        and not scan(other).has_anchor(address.fragment(written)))
+        and not scan(other).has_anchor(fragment(written)))
 }
 
 pub spec fn destination_of(own: Source, found: Reference, hosting: Hosting) -> Destination {
@@ -201,7 +202,7 @@ fn find_links(sources: [Source], names: Catalog, hosting: Hosting) -> List<Link>
       target = names.locate(destination, hosting.has_bare_pages)
       lacks_anchor = target.file() is some(to)
         and has_known_anchors(sources[to])
-        and not scanned[to].has_anchor(address.fragment(reference.address))
+        and not scanned[to].has_anchor(fragment(reference.address))
       misspells_site_path = destination is :miscapitalized(_)
       links.push(Link { from, reference, target, lacks_anchor, misspells_site_path })
     }

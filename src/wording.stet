@@ -1,6 +1,6 @@
 // The sentences that explain a site's problems.
 import unicode { display_width }
-import ./address
+import ./address_parts { fragment }
 import ./filter { is_broken }
 import ./look { as_drawn, with_end_of }
 import ./problem { Problem }
@@ -36,7 +36,7 @@ pub fn outcome(site: Site, link: Link) -> Text {
   }
 
   if not link.lacks_anchor { return destination }
-  anchor = "no #{address.fragment(link.reference.address)}"
+  anchor = "no #{fragment(link.reference.address)}"
   if link.target is :exact(_) { "{anchor} in {destination}" } else { "{destination}, and {anchor}" }
 }
 
@@ -86,7 +86,7 @@ fn short_fault(site: Site, link: Link, columns: Int) -> Text {
   faults = if link.target is :other_capitals(_) { "capitals, no #" } else { "no #" }
   room = columns - display_width("{faults} in ")
   anchor_room = max(room - display_width(path), room / 3)
-  anchor = unicode.truncate(as_drawn(address.fragment(link.reference.address)), max(anchor_room, 0))
+  anchor = unicode.truncate(as_drawn(fragment(link.reference.address)), max(anchor_room, 0))
   with_end_of("{faults}{anchor} in ", path, columns)
 }
 
