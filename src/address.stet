@@ -60,6 +60,9 @@ pub fn base_of(path: Str, base_href: Str?, top: [Text] = []) -> Destination {
   if parts.authority is none { file } else { follow([], parts.path) }
 }
 
+// The base of an address that no file contains, such as the home page's.
+pub const top_folder = Destination.inside(Place { folders: [], name: "" })
+
 // Resolves `address` from `base`, which is that of the file that contains it.
 pub fn resolve(base: Destination, address: Str) -> Destination {
   claim if is_plain(address) and address[0] != '/' and base is :inside(place) {

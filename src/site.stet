@@ -103,7 +103,7 @@ pub fn Site.of(sources: [Source], home: Str = "/", hosting: Hosting = Hosting {}
   claim are_files_of(result.files, sources)
   claim are_links_of(result.links, sources, hosting)
   claim catalog.is_target_of(
-    address.resolve(address.base_of("", none), home),
+    address.resolve(:inside(address.Place { folders: [], name: "" }), home),
     hosting.has_bare_pages,
     paths_of(sources),
     result.home,
@@ -112,8 +112,7 @@ pub fn Site.of(sources: [Source], home: Str = "/", hosting: Hosting = Hosting {}
   names = Catalog.of(sources.map(source => copy source.path))
   links = find_links(sources, names, hosting)
   files = list_files(sources, links)
-  home_target =
-    names.locate(address.resolve(address.base_of("", none), home), hosting.has_bare_pages)
+  home_target = names.locate(address.resolve(address.top_folder, home), hosting.has_bare_pages)
   trails = find_trails(files, links, home_target, ignores_capitals: false)
   laptop_trails = find_trails(files, links, home_target, ignores_capitals: true)
   Site { files, links, home: home_target, hosting, trails, laptop_trails }
