@@ -1,7 +1,7 @@
 // Finds the addresses and the anchors in HTML.
 import html
 import ./address_parts
-import ./reference { Handling, Reference, Way }
+import ./reference { Reference, Way }
 import ./style_sheet
 import ./tokens { Syntax, Tokens }
 
@@ -106,7 +106,7 @@ fn Page.add_tag(edit self, tag: html.Tag, line: Int) {
 
       // Only a link follows an empty address. A form stays on its page, and the rest load nothing.
       if not value.is_blank() or tag.name is "a" | "area" {
-        @add(value, way, line, if is_own_shape { :from_own_file } else { :from_base })
+        @references.push(Reference { address: value, way, line, uses_base: not is_own_shape })
       }
     }
   }
@@ -121,9 +121,7 @@ fn Page.add_base(edit self, href: Str) {
 
   @base = href
   for edit earlier in @references {
-    if earlier.way is not :click and earlier.handling is :from_base {
-      earlier.handling = :from_own_file
-    }
+    if earlier.way is not :click { earlier.uses_base = false }
   }
 }
 
@@ -142,12 +140,12 @@ fn Page.add_refresh(edit self, content: Str, line: Int) {
   if content.skip(0, delay_bytes) > 0 {
     if refresh_address(content) is some(target) { @add(target, :automatic, line) }
   } else if address_after_url(content) is some(target) and not target.is_blank() {
-    @add(target, :automatic, line, :refused(:no_delay))
+    @references.push(Reference { address: target, way: :automatic, line, why_ignored: :no_delay })
   }
 }
 
-fn Page.add(edit self, written: Str, way: Way, line: Int, handling: Handling = :from_base) {
-  @references.push(Reference { address: written, way, line, handling })
+fn Page.add(edit self, written: Str, way: Way, line: Int) {
+  @references.push(Reference { address: written, way, line })
 }
 
 fn Page.first_click(self, from: Size) -> Size? {

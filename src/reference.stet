@@ -10,16 +10,11 @@ pub table Way | label: Str {
   resource    | "loads"
 }
 
-// What a browser does with an address, given where it's written.
-pub type Handling =
-  | from_base
-  | from_own_file  // whatever its <base> says
-  | refused(Flaw)  // it's ignored, wherever it points
-
 pub data Reference {
   address: Text,
   way: Way,
   line: Int,
-  handling: Handling = :from_base,
-  caption: Text = "",  // the words of an <a>, by which a visitor finds it
+  uses_base: Bool = true,     // If not, it's resolved from its own file, whatever the <base> says.
+  why_ignored: Flaw? = none,  // Browsers ignore some addresses, wherever they point.
+  caption: Text = "",         // the words of an <a>, by which a visitor finds it
 }

@@ -136,7 +136,7 @@ pub proof fn an_ignored_address_is_no_step(
 ) {
   require identical(built, Site.of(sources, home, hosting)) and trail.has(step)
   require built.trails.leads_to(trail, file) or built.laptop_trails.leads_to(trail, file)
-  claim built.links.get(step.link) is some(link) and link.reference.handling is not :refused(_)
+  claim built.links.get(step.link) is some(link) and link.reference.why_ignored is none
 }
 
 proof fn becomes_a_link(links: [Link], file: Size, found: Reference) {

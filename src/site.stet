@@ -154,8 +154,8 @@ pub spec fn is_followed(link: Link, sources: [Source], hosting: Hosting) -> Bool
 }
 
 pub spec fn destination_of(own: Source, found: Reference, hosting: Hosting) -> Destination {
-  base_href = if found.handling is :from_own_file { none } else { scan(own).base }
-  if found.handling is :refused(flaw) { return :flawed(flaw) }
+  if found.why_ignored is some(flaw) { return :flawed(flaw) }
+  base_href = if found.uses_base { scan(own).base } else { none }
   hosting.resolve(hosting.base_of(own.path, base_href), found.address)
 }
 
@@ -192,10 +192,10 @@ fn find_links(sources: [Source], names: Catalog, hosting: Hosting) -> List<Link>
       invariant every done in 0..from { references_from(done, links) == scanned[done].references }
       invariant references_from(from, links) == scanned[from].references[..at]
 
-      destination: Destination = match reference.handling {
-        :from_base => hosting.resolve(base, reference.address)
-        :from_own_file => hosting.resolve(hosting.base_of(source.path, none), reference.address)
-        :refused(flaw) => :flawed(flaw)
+      destination: Destination = match reference.why_ignored {
+        some(flaw) => :flawed(flaw)
+        none if reference.uses_base => hosting.resolve(base, reference.address)
+        none => hosting.resolve(hosting.base_of(source.path, none), reference.address)
       }
 
       target = names.locate(destination, hosting.has_bare_pages)

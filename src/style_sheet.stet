@@ -1,6 +1,7 @@
 // Finds the addresses in CSS: those of url(), @import and image-set(). One in a @namespace or in
 // a condition fetches nothing, and is left out.
-import ./reference { Handling, Reference }
+import ./flaw { Flaw }
+import ./reference { Reference }
 
 // `first_line` is the line of its file on which `css` begins.
 pub fn references(css: Str, first_line: Int = 1) -> List<Reference> {
@@ -10,13 +11,14 @@ pub fn references(css: Str, first_line: Int = 1) -> List<Reference> {
 
   while scanner.skip_spaces_and_comments() is not none {
     line = scanner.line
-    var word = "", address: Text? = none, handling = Handling.from_base
+    var word = "", address: Text? = none, why_ignored: Flaw? = none
     match scanner.read_token() {
       :string(text) => {
         is_in_image_set = functions.last() is some(name) and name.ends_with("image-set")
         if previous_word == "@import" or is_in_image_set { address = text }
       }
-      :url(text, how) => (address, handling) = (text, how)
+      :url(text) => address = text
+      :bad_url(text) => (address, why_ignored) = (text, :unquoted)
       :word("@namespace" | "@supports") => scanner.skip_prelude()
       :word("supports") if is_in_import and scanner.is_at("(") => scanner.skip_prelude()
       :word(name) => {
@@ -32,8 +34,8 @@ pub fn references(css: Str, first_line: Int = 1) -> List<Reference> {
     }
 
     if address is some(written) and names_a_file(written) {
-      if is_in_import and has_met_braces { handling = :refused(:late_import) }
-      found.push(Reference { address: written, way: :resource, line, handling })
+      if is_in_import and has_met_braces { why_ignored = :late_import }
+      found.push(Reference { address: written, way: :resource, line, why_ignored })
     }
 
     previous_word = word
@@ -84,8 +86,12 @@ fn Scanner.skip_spaces_and_comments(edit self) -> u8? {
   @peek()
 }
 
-// A word is in small letters, with any @ before it.
-type Token = string(Text) | url(Text, Handling) | word(Text) | mark(u8)
+type Token =
+  | string(Text)
+  | url(Text)
+  | bad_url(Text)  // a url() that lacks the quotes it needs
+  | word(Text)     // in small letters, with any @ before it
+  | mark(u8)
 
 fn Scanner.read_token(edit self) -> Token {
   byte = @peek() else panic("a token starts at a byte")
@@ -152,12 +158,12 @@ fn Scanner.read_url(edit self) -> Token {
   is_quoted = @peek() is some('"' | '\'')
   address = if is_quoted { @read_string() } else { @read_while(needs_no_quotes) }
   @skip_spaces()
-  if @accept(')') or is_quoted or @peek() is none { return :url(address, :from_base) }
+  if @accept(')') or is_quoted or @peek() is none { return :url(address) }
 
   _ = @read_while(byte => byte != ')')
   written = @css[start..@at].trim().utf8_lossy()
   _ = @accept(')')
-  :url(written, :refused(:unquoted))
+  :bad_url(written)
 }
 
 fn needs_no_quotes(byte: u8) -> Bool { byte is not 0..=' ' | '"' | '\'' | '(' | ')' | 0x7f }

@@ -169,10 +169,10 @@ test "an @import leads to its file exactly when no rule with braces has begun be
   }
 }
 
-test "each address of a late @import is refused, and none after its end" {
+test "each address of a late @import is ignored, and none after its end" {
   css = `p {} @import url(a), url(b)` + each("; url(c)", " p \{ mask: url(c) }", "} url(c)")
-  expect references(css).map(found => found.handling)
-    == [:refused(:late_import), :refused(:late_import), :from_base]
+  expect references(css).map(found => (found.why_ignored, found.uses_base))
+    == [(:late_import, true), (:late_import, true), (none, true)]
 }
 
 test "image-set() takes strings, but its types and a font's formats aren't addresses" {
