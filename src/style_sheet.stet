@@ -6,42 +6,69 @@ import ./reference { Reference }
 // `first_line` is the line of its file on which `css` begins.
 pub fn references(css: Str, first_line: Int = 1) -> List<Reference> {
   var found = List<Reference>(), scanner = Scanner { css: css.bytes, line: first_line }
-  var functions = List<Text>()  // the name before each bracket that's still open
-  var previous_word = "", is_in_import = false, has_met_braces = false
-
+  var context = Context {}
   while scanner.skip_spaces_and_comments() is not none {
     line = scanner.line
-    var word = "", address: Text? = none, why_ignored: Flaw? = none
-    match scanner.read_token() {
-      :string(text) => {
-        is_in_image_set = functions.last() is some(name) and name.ends_with("image-set")
-        if previous_word == "@import" or is_in_image_set { address = text }
-      }
-      :url(text) => address = text
-      :bad_url(text) => (address, why_ignored) = (text, :unquoted)
-      :word("@namespace" | "@supports") => scanner.skip_prelude()
-      :word("supports") if is_in_import and scanner.is_at("(") => scanner.skip_prelude()
-      :word(name) => {
-        word = name
-        if name == "@import" { is_in_import = true }
-      }
-      :mark(byte) => {
-        if byte == '(' { functions.push(previous_word) }
-        if byte == ')' { _ = functions.pop() }
-        if byte == '{' { has_met_braces = true }
-        if byte is ';' | '{' | '}' { is_in_import = false }
-      }
+    token = scanner.read_token()
+    if context.address_in(token) is some(address) and names_a_file(address) {
+      found.push(Reference {
+        address,
+        way: :resource,
+        line,
+        why_ignored: context.why_ignored(token),
+      })
     }
 
-    if address is some(written) and names_a_file(written) {
-      if is_in_import and has_met_braces { why_ignored = :late_import }
-      found.push(Reference { address: written, way: :resource, line, why_ignored })
-    }
-
-    previous_word = word
+    if context.starts_unfetched_part(token, scanner) { scanner.skip_prelude() }
+    context.move_past(token)
   }
 
   found
+}
+
+// What the tokens so far mean for the next one.
+type Context {
+  open_functions: List<Text> = [],  // the name before each bracket that's still open
+  previous_word: Text = "",         // empty if the last token wasn't a word
+  is_in_import: Bool = false,
+  has_met_braces: Bool = false,
+}
+
+fn Context.move_past(edit self, take token: Token) {
+  match token {
+    :word("@import") => @is_in_import = true
+    :mark('(') => @open_functions.push(@previous_word)
+    :mark(')') => _ = @open_functions.pop()
+    :mark('{') => (@is_in_import, @has_met_braces) = (false, true)
+    :mark(';' | '}') => @is_in_import = false
+    else => {}
+  }
+
+  @previous_word = if take token is :word(name) { name } else { "" }
+}
+
+fn Context.address_in(self, token: Token) -> Text? {
+  match token {
+    :url(text) | :bad_url(text) => text
+    :string(text) if @previous_word == "@import" or @is_in_image_set() => text
+    :string(_) | :word(_) | :mark(_) => none
+  }
+}
+
+fn Context.is_in_image_set(self) -> Bool {
+  @open_functions.last() is some(name) and name.ends_with("image-set")
+}
+
+// Quotes wouldn't mend a late @import, so that reason comes first.
+fn Context.why_ignored(self, token: Token) -> Flaw? {
+  if @is_in_import and @has_met_braces { return :late_import }
+  if token is :bad_url(_) { :unquoted } else { none }
+}
+
+// Whether `token` begins a @namespace or a condition. `scanner` has just read it.
+fn Context.starts_unfetched_part(self, token: Token, scanner: Scanner) -> Bool {
+  token is :word("@namespace" | "@supports")
+    or (token is :word("supports") and @is_in_import and scanner.is_at("("))
 }
 
 // An address such as #shadow means a part of whichever page uses the style.
