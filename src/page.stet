@@ -1,6 +1,7 @@
 // Finds the addresses and the anchors in HTML.
 import html
 import ./address_parts
+import ./redirect
 import ./reference { Reference, Way }
 import ./style_sheet
 import ./tokens { Syntax, Tokens }
@@ -130,17 +131,9 @@ fn Page.add_meta(edit self, tag: html.Tag, line: Int) {
   if content.is_blank() { return }
 
   if tag.get("http-equiv") is some(header) and header.equals_no_case_ascii("refresh") {
-    @add_refresh(content.trim(), line)
+    if redirect.reference_in(content, line) is some(found) { @references.push(found) }
   } else if (tag.get("property") else tag.get("name")) is some("og:image" | "twitter:image") {
     @add(content, :resource, line)
-  }
-}
-
-fn Page.add_refresh(edit self, content: Str, line: Int) {
-  if content.skip(0, delay_bytes) > 0 {
-    if refresh_address(content) is some(target) { @add(target, :automatic, line) }
-  } else if address_after_url(content) is some(target) and not target.is_blank() {
-    @references.push(Reference { address: target, way: :automatic, line, why_ignored: :no_delay })
   }
 }
 
@@ -176,33 +169,4 @@ fn srcset_addresses(srcset: Str) -> List<Text> {
   }
 
   addresses
-}
-
-const delay_bytes = ascii_set("0123456789.")
-
-// Reads a redirect such as "5; url='next.html'". Returns none if it only reloads the page.
-fn refresh_address(content: Str) -> Str? {
-  var rest = content[content.skip(0, delay_bytes)..].trim().trim_prefix(";").trim_prefix(",").trim()
-  if rest.cut('=') is (key, some(value)) and key.trim().equals_no_case_ascii("url") {
-    rest = value.trim()
-  }
-
-  if rest.is_empty() { none } else { without_quotes(rest) }
-}
-
-// Reads what follows the first url=, whatever comes before it, as in "soon; url=next.html".
-fn address_after_url(content: Str) -> Str? {
-  var rest = content
-  while rest.cut('=') is (before, some(value)) {
-    if before.trim().lower_ascii().ends_with("url") { return without_quotes(value.trim()) }
-    rest = value
-  }
-
-  none
-}
-
-fn without_quotes(text: Str) -> Str {
-  if text.strip_prefix("'") is some(quoted) { return quoted.cut('\'').0 }
-  if text.strip_prefix("\"") is some(quoted) { return quoted.cut('"').0 }
-  text
 }

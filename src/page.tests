@@ -145,12 +145,6 @@ test "a lazily loaded picture is looked for from its own page" {
   expect lines_after(sources, "5")[5..7] == ["p.png 0 0 - unreachable", ""]
 }
 
-test "a redirect is found" {
-  content = each("0;url=a.html", "1.5 ; URL = 'a.html'", "0, a.html")
-  expect found(`<meta http-equiv=Refresh content="` + content + `">`) == ["opens a.html"]
-  expect found(`<meta http-equiv=refresh content=30>`) == []
-}
-
 test "styles in the page are read" {
   expect found(`<style>@import "a";</style><p style="background: url(&quot;b&quot;)"><style>url(c)`)
     == ["loads a", "loads b", "loads c"]
@@ -184,6 +178,4 @@ test "the links and anchors inside a <template> count" {
 test "any text can be scanned" (text: Str) {
   _ = scan(text, each(Syntax.all))
   _ = srcset_addresses(text)
-  _ = refresh_address(text)
-  _ = address_after_url(text)
 }

@@ -1,10 +1,17 @@
-// Redirects, as in <meta http-equiv="refresh" content="0; url=a.html">.
+import ./page
 import ./samples { clean, from_disk, no_links_here, outcomes, report_lines, row }
 import ./site { Site }
 
+test "a redirect is found" {
+  content = each("0;url=a.html", "1.5 ; URL = 'a.html'", "0, a.html")
+  expect page.scan(`<meta http-equiv=Refresh content="` + content + `">`).references
+    == [Reference { address: "a.html", way: :automatic, line: 1 }]
+  expect page.scan(`<meta http-equiv=refresh content=30>`).references == []
+}
+
 fn site_with_refresh(content: Str) -> Site {
-  page = "<meta http-equiv=\"refresh\" content=\"{content}\">"
-  Site.of(from_disk([("index.html", page), ("about.html", "")]))
+  text = "<meta http-equiv=\"refresh\" content=\"{content}\">"
+  Site.of(from_disk([("index.html", text), ("about.html", "")]))
 }
 
 test "a redirect with a delay takes no click" {
@@ -66,4 +73,10 @@ test "a redirect leads to its page exactly when it begins with a delay" (
   expect outcomes(built) == expected
   expect built.links.all(link => link.reference.address == "about.html")
   expect row(built, "about.html").2 == if start.is_delay { some(0) } else { none }
+}
+
+test "any text can be read as a redirect" (text: Str) {
+  _ = reference_in(text, 1)
+  _ = followed_address(text)
+  _ = ignored_address(text)
 }
