@@ -13,47 +13,20 @@ pub data Page {
 }
 
 pub fn scan(text: Str, syntax: Syntax = :html) -> Page {
-  var page = Page {}, tokens = Tokens.new(text, syntax), line = 1
-
-  // The text of a <style> may come in several tokens, so it's gathered until the element ends.
-  var style: Text? = none, style_line = 1
-  var open_link: Size? = none  // the reference of the <a> that hasn't ended yet
+  var builder = Builder {}, tokens = Tokens.new(text, syntax)
   loop {
-    start = tokens.position
+    line = tokens.line
     token = tokens.next() else break
-    next_line = line + text.bytes[start..tokens.position].count(byte => byte == '\n')
     match token {
-      :start(tag) => {
-        if tag.name == "base" {
-          // A style that hasn't ended still comes before the base.
-          page.add_style(style.take(), style_line)
-          if tag.get("href") is some(href) { page.add_base(href) }
-        }
-
-        first_added = page.references.size
-        page.add_tag(tag, line)
-        if tag.name == "a" { open_link = page.first_click(first_added) }
-        if tag.name == "img" { page.add_caption(open_link, tag.get("alt") else "") }
-        if tag.name is "img" | "br" { page.add_caption(open_link, " ") }
-        if tag.name == "style" { (style, style_line) = ("", next_line) }
-      }
-      :text(part) => if edit style is some(css) {
-        css.add(part)
-      } else {
-        page.add_caption(open_link, part)
-      }
-      :end(name) => {
-        page.add_style(style.take(), style_line)
-        if name == "a" { open_link = none }
-      }
+      :start(tag) => builder.start_element(tag, line, content_line: tokens.line)
+      :text(part) => builder.add_text(part)
+      :end(name) => builder.end_element(name)
       :comment(_) => {}
     }
-
-    line = next_line
   }
 
-  page.add_style(style, style_line)
-  page
+  builder.end_style()
+  take builder.page
 }
 
 // Whether a browser finds somewhere to go for what follows an address's #.
@@ -65,6 +38,57 @@ pub fn Page.has_anchor(self, fragment: Str) -> Bool {
     or decoded.equals_no_case_ascii("top")
     or @anchors.has(name)
     or @anchors.has(decoded)
+}
+
+// The page so far, and the elements that are still gathering their text.
+type Builder {
+  page: Page = Page {},
+  open_style: Style? = none,
+  open_link: Size? = none,  // the reference of an <a>, whose caption the text is
+}
+
+// The text of a <style> may come in several tokens, so it's read only once it has ended.
+type Style { css: Text, first_line: Int }
+
+// The tag begins on `line`, and what's inside the element begins on `content_line`.
+fn Builder.start_element(edit self, tag: html.Tag, line: Int, content_line: Int) {
+  if tag.name == "base" { @start_base(tag) }
+
+  first_added = @page.references.size
+  @page.add_tag(tag, line)
+  match tag.name {
+    "a" => @open_link = @page.first_click(first_added)
+    "img" => {
+      @add_caption(tag.get("alt") else "")
+      @add_caption(" ")
+    }
+    "br" => @add_caption(" ")
+    "style" => @open_style = Style { css: "", first_line: content_line }
+    else => {}
+  }
+}
+
+fn Builder.start_base(edit self, tag: html.Tag) {
+  // A style that hasn't ended still comes before the base.
+  @end_style()
+  if tag.get("href") is some(href) { @page.add_base(href) }
+}
+
+fn Builder.add_text(edit self, text: Str) {
+  if edit @open_style is some(style) { style.css.add(text) } else { @add_caption(text) }
+}
+
+fn Builder.add_caption(edit self, text: Str) {
+  if @open_link is some(at) { @page.references[at].caption.add(text) }
+}
+
+fn Builder.end_element(edit self, name: Str) {
+  @end_style()
+  if name == "a" { @open_link = none }
+}
+
+fn Builder.end_style(edit self) {
+  if @open_style.take() is some(style) { @page.add_style(style.css, style.first_line) }
 }
 
 // Returns none if the attribute doesn't hold a single address.
@@ -145,12 +169,8 @@ fn Page.first_click(self, from: Size) -> Size? {
   from + try @references[from..].find_where(reference => reference.way is :click)
 }
 
-fn Page.add_caption(edit self, link: Size?, text: Str) {
-  if link is some(at) { @references[at].caption.add(text) }
-}
-
-fn Page.add_style(edit self, style: Str?, line: Int) {
-  if style is some(css) { @references.append(style_sheet.references(css, line)) }
+fn Page.add_style(edit self, css: Str, first_line: Int) {
+  @references.append(style_sheet.references(css, first_line))
 }
 
 const separators = ascii_set(" \t\n\r\x0c,")

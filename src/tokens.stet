@@ -7,8 +7,9 @@ pub type Tokens {
   text: Str,
   syntax: Syntax,
   tokenizer: html.Tokenizer,
-  pub readonly position: Int = 0,  // in bytes, where the next token starts
-  self_closed: Text? = none,       // the element whose end comes next
+  position: Int = 0,           // in bytes, where the next token starts
+  pub readonly line: Int = 1,  // on which the next token starts
+  self_closed: Text? = none,   // the element whose end comes next
 }
 
 pub fn Tokens.new(text: Str, syntax: Syntax) -> Tokens {
@@ -19,7 +20,9 @@ pub fn Tokens.new(text: Str, syntax: Syntax) -> Tokens {
 pub fn Tokens.next(edit self) -> html.Token? {
   if @self_closed.take() is some(name) { return :end(name) }
 
+  start = @position
   token = try (if @syntax is :xhtml { @next_in_xhtml() } else { @next_in_html() })
+  @line += @text.bytes[start..@position].count(byte => byte == '\n')
   if token is :start(tag) and tag.is_self_closing and (tag.foreign or @syntax is :xhtml) {
     @self_closed = tag.name
   }
