@@ -73,20 +73,21 @@ pub fn are_alike(name: Str, other: Str) -> Bool {
   loosely(name) == loosely(other)
 }
 
+const index_pages = ["index.html", "index.htm", "index.php"]
+
 // The files that a server tries for a place, in order.
 fn candidates(place: Place, has_bare_pages: Bool) -> List<Text> {
   claim result == names_for(place, has_bare_pages)
 
-  path = place.path()
-  if place.name.is_empty() {
-    return ["{path}index.html", "{path}index.htm", "{path}index.php"]
+  var path = place.path(), names = List<Text>()
+  if not place.name.is_empty() {
+    names.push(path)
+    if has_bare_pages { names.push("{path}.html") }
+    path.push('/')
   }
 
-  if has_bare_pages {
-    return [path, "{path}.html", "{path}/index.html", "{path}/index.htm", "{path}/index.php"]
-  }
-
-  [path, "{path}/index.html", "{path}/index.htm", "{path}/index.php"]
+  for page in index_pages { names.push("{path}{page}") }
+  names
 }
 
 pub fn Catalog.locate(self, destination: Destination, has_bare_pages: Bool) -> Target {

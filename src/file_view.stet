@@ -11,7 +11,7 @@ import ./wording
 pub fn show(site: Site, edit visit: Visit) -> Size? {
   ui.text(wording.file_title(site, visit.file), style: strong)
   if wording.unread(site, visit.file) is some(text) { ui.text(text, style: broken) }
-  if site.trails.clicks_to(visit.file) is none {
+  if not site.trails.reaches(visit.file) {
     ui.text(wording.unreachable(site, visit.file), style: warning)
   }
 
@@ -29,7 +29,7 @@ fn trail_panel(site: Site, edit visit: Visit) -> Size? {
   details = copy visit.details
   trail = try details.trail
   clicks = trail.count(hop => hop.is_click).with_noun("click", "clicks")
-  is_reachable = site.trails.clicks_to(visit.file) is not none
+  is_reachable = site.trails.reaches(visit.file)
   title = if is_reachable { "Shortest trail: {clicks}" } else { "Trail on a laptop: {clicks}" }
 
   var opened: Size? = none

@@ -11,6 +11,9 @@ pub table Filter  | title: Str    | tag: Str      | description: Str {
   unread          | "Unread"      | "unread"      | "Files and folders that couldn't be checked"
 }
 
+// The filters that stand for a problem.
+pub const problem_filters: List<Filter> = Filter.all.filter(filter => filter is not :everything)
+
 // Whether the link has this filter's problem. One link can have two.
 pub fn Filter.faults(self, link: Link) -> Bool {
   match self {
@@ -36,7 +39,7 @@ pub fn Filter.picks(self, site: Site, file: Size) -> Bool {
     :everything => true
     :missing_targets | :missing_anchors | :capitals =>
       site.files[file].links_out.any(link => @faults(site.links[link]))
-    :unreachable => site.trails.clicks_to(file) is none
+    :unreachable => not site.trails.reaches(file)
     :unread => site.files[file].why_unread is not none
   }
 }

@@ -1,5 +1,6 @@
 // Reads a site's folder from the disk. No other module reads the site's files.
 import io
+import ./tokens { Syntax }
 
 pub table Kind | label: Str {
   page         | "page"
@@ -24,6 +25,11 @@ pub fn kind_of(path: Str) -> Kind {
     "css" => :style_sheet
     else => :other
   }
+}
+
+// The rules by which a page is read.
+pub fn syntax_of(path: Str) -> Syntax {
+  if extension_of(path) == "xhtml" { :xhtml } else { :html }
 }
 
 // Such a file's kind isn't :page, since a server may build a picture or a style sheet from it too.

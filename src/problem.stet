@@ -12,7 +12,7 @@ pub fn all_in(site: Site, file: Size) -> List<Problem> {
 
   var problems = List<Problem>()
   if site.files[file].why_unread is not none { problems.push(:unread) }
-  if site.trails.clicks_to(file) is none { problems.push(:unreachable) }
+  if not site.trails.reaches(file) { problems.push(:unreachable) }
   links = site.files[file].links_out
   prove every at in 0..links.size { not links[..at].has(links[at]) }
   for at, link in links {

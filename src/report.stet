@@ -1,7 +1,7 @@
 // The report of a whole site's problems, which is the only file that the program writes.
 import file_details
 import io
-import ./filter { Filter }
+import ./filter { problem_filters }
 import ./look { as_drawn, as_in_label }
 import ./problem { Problem, is_under_a_filter }
 import ./site { Site }
@@ -31,10 +31,7 @@ fn entries(site: Site) -> List<Entry> {
 }
 
 fn counts(site: Site) -> Text {
-  Filter.all
-    .filter(filter => filter is not :everything)
-    .map(filter => "{filter.title} {filter.files(site).size}")
-    .join(", ")
+  problem_filters.map(filter => "{filter.title} {filter.files(site).size}").join(", ")
 }
 
 // A path is written as the list shows it, and a sentence as the panel does.

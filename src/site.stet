@@ -8,7 +8,6 @@ import ./hosting { Hosting }
 import ./page { Page }
 import ./reference { Reference }
 import ./style_sheet
-import ./tokens { Syntax }
 import ./trails { Hop, Trails }
 
 pub data Link {
@@ -165,7 +164,7 @@ pub fn Site.find(self, path: Str) -> Size? { @files.find_where(file => file.path
 pub fn scan(source: Source) -> Page {
   match source.kind {
     :page => {
-      syntax: Syntax = if source.path.lower_ascii().ends_with(".xhtml") { :xhtml } else { :html }
+      syntax = folder.syntax_of(source.path)
       page.scan(decoding.page_text(source.contents, syntax), syntax)
     }
     :style_sheet => {

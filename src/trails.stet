@@ -93,6 +93,8 @@ fn hops_by_file(file_count: Size, hops: [Hop]) -> List<List<Hop>> {
 // The number of clicks in the shortest trail, or none if the file is unreachable.
 pub fn Trails.clicks_to(self, file: Size) -> Size? { @arrivals[file]?.distance.clicks }
 
+pub fn Trails.reaches(self, file: Size) -> Bool { @clicks_to(file) is not none }
+
 pub fn Trails.trail_to(self, file: Size) -> List<Hop>? {
   require file < @file_count()
   claim terminates

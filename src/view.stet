@@ -4,7 +4,7 @@ import extra/term_ui as ui
 import extra/tui { Run }
 import ./app { App }
 import ./file_view
-import ./filter { Filter }
+import ./filter { Filter, problem_filters }
 import ./look { broken, muted, path_label, strong, warning }
 import ./problem
 import ./report { NotSaved }
@@ -134,7 +134,7 @@ fn file_cell(site: Site, file: Size, column: Size) {
     2 => ui.label("{site.files[file].links_out.size}", align: :right)
     3 => ui.label(site.trails.clicks_to(file).map(count => "{count}") else "-", align: :right)
     else => {
-      problems = Filter.all.filter(filter => filter is not :everything and filter.picks(site, file))
+      problems = problem_filters.filter(filter => filter.picks(site, file))
       is_only_unreachable = problems == [Filter.unreachable]
       tags = problems.map(filter => filter.tag).join(", ")
       ui.label(tags, style: if is_only_unreachable { warning } else { broken })

@@ -91,7 +91,7 @@ fn short_fault(site: Site, link: Link, columns: Int) -> Text {
 }
 
 pub fn unreachable(site: Site, file: Size) -> Str {
-  if site.laptop_trails.clicks_to(file) is not none {
+  if site.laptop_trails.reaches(file) {
     "Unreachable on a server: the way here only works if capitals are ignored."
   } else if site.files[file].links_in.is_empty() {
     "Unreachable: no other page or style sheet links here."
