@@ -1,6 +1,6 @@
 // Rules that span several modules, each proved in one piece from a folder's files to what the
 // screen is given. The program doesn't run any of this.
-import ./address
+import ./address { Destination }
 import ./app { App }
 import ./catalog { has_exactly, has_loosely, names_for }
 import ./filter { Filter }
@@ -10,9 +10,8 @@ import ./reference { Reference }
 import ./site { Link, Site, destination_of, paths_of, scan }
 import ./trails { Hop }
 
-// An address that no file's name matches exactly always gets its own file listed: under Capitals if
-// a name matches with capitals ignored, and otherwise under Missing.
-pub proof fn a_bad_address_is_listed(
+// An address that doesn't work on a server always gets its own file listed.
+pub proof fn a_broken_address_is_listed(
   app: App,
   sources: [Source],
   home: Str,
@@ -22,51 +21,11 @@ pub proof fn a_bad_address_is_listed(
 ) {
   require identical(app.site.value, Site.of(sources, home, hosting))
   require file < sources.size and scan(sources[file]).references.has(found)
-  claim if destination_of(sources[file], found, hosting) is :inside(place)
-      and not has_exactly(paths_of(sources), names_for(place, hosting.has_bare_pages)) {
-    is_alike = has_loosely(paths_of(sources), names_for(place, hosting.has_bare_pages))
-    if app.filter == (if is_alike { :capitals } else { :missing_targets }) {
+  claim {
+    destination = destination_of(sources[file], found, hosting)
+    if filter_for(destination, paths_of(sources), hosting.has_bare_pages) == app.filter {
       app.listed().has(file)
     }
-  }
-
-  links = app.site.links
-  becomes_a_link(links, file, found)
-  if links.first_where(each => each.from == file and each.reference == found) is some(link) {
-    prove site.is_followed(link, sources, hosting)
-    destination = destination_of(sources[file], found, hosting)
-    if destination is :inside(place)
-        and not has_exactly(paths_of(sources), names_for(place, hosting.has_bare_pages)) {
-      if has_loosely(paths_of(sources), names_for(place, hosting.has_bare_pages)) {
-        prove Filter.capitals.members(app.site).has(file)
-      } else {
-        prove Filter.missing_targets.members(app.site).has(file)
-      }
-    }
-  }
-}
-
-// An address with the wrong capitals in the site's own path is always listed, and so is one with a
-// flaw, such as leaving the site's folder or pointing to an old host.
-pub proof fn a_misplaced_address_is_listed(
-  app: App,
-  sources: [Source],
-  home: Str,
-  hosting: Hosting,
-  file: Size,
-  found: Reference,
-) {
-  require identical(app.site.value, Site.of(sources, home, hosting))
-  require file < sources.size and scan(sources[file]).references.has(found)
-  claim match destination_of(sources[file], found, hosting) {
-    :miscapitalized(place) => {
-      is_alike = has_loosely(paths_of(sources), names_for(place, hosting.has_bare_pages))
-      if app.filter == (if is_alike { :capitals } else { :missing_targets }) {
-        app.listed().has(file)
-      }
-    }
-    :flawed(_) => if app.filter is :missing_targets { app.listed().has(file) }
-    :inside(_) | :elsewhere => true
   }
 
   links = app.site.links
@@ -78,6 +37,25 @@ pub proof fn a_misplaced_address_is_listed(
     } else if link.target is :missing(_) | :flawed(_) {
       prove Filter.missing_targets.members(app.site).has(file)
     }
+  }
+}
+
+// If no file's name matches exactly, or the site's own path has the wrong capitals, an address goes
+// under Capitals if a name matches with capitals ignored, and otherwise under Missing. One with a
+// flaw, such as leaving the site's folder or pointing to an old host, goes under Missing.
+spec fn filter_for(destination: Destination, paths: [Text], has_bare_pages: Bool) -> Filter? {
+  match destination {
+    :inside(place) if has_exactly(paths, names_for(place, has_bare_pages)) => none
+    :inside(place) | :miscapitalized(place) => if has_loosely(
+      paths,
+      names_for(place, has_bare_pages),
+    ) {
+      :capitals
+    } else {
+      :missing_targets
+    }
+    :flawed(_) => :missing_targets
+    :elsewhere => none
   }
 }
 
