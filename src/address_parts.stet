@@ -90,13 +90,16 @@ pub fn percent_decoded(text: Str) -> Text {
 }
 
 const spacing = ascii_set_where(c => c <= ' ')
+const tabs_and_breaks = ascii_set("\t\n\r")
 const scheme_bytes = ascii_set_where(c => c is 'a'..='z' | 'A'..='Z' | '0'..='9' | '+' | '-' | '.')
 
 // Browsers ignore spaces around an address, and tabs and line breaks anywhere in it.
 fn without_spacing(address: Str) -> Text {
   claim if has_plain_bytes(address) { result == address }
 
-  address.trim_chars(spacing).replace("\t", "").replace("\n", "").replace("\r", "")
+  trimmed = address.trim_chars(spacing)
+  if trimmed.find_in(tabs_and_breaks) is none { return trimmed }  // This saves two copies.
+  trimmed.replace("\t", "").replace("\n", "").replace("\r", "")
 }
 
 // Drops the #part too. Browsers take a backslash for a slash.

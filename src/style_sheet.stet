@@ -123,14 +123,20 @@ type Token =
 fn Scanner.read_token(edit self) -> Token {
   byte = @peek() else panic("a token starts at a byte")
   if byte is '"' | '\'' { return :string(@read_string()) }
-  if @accept('@') { return :word("@" + @read_while(is_word_byte).lower_ascii()) }
+  if @accept('@') { return :word("@" + @read_word()) }
   if is_word_byte(byte) {
-    word = @read_while(is_word_byte).lower_ascii()
+    word = @read_word()
     return if word == "url" and @accept('(') { @read_url() } else { :word(word) }
   }
 
   @advance()
   :mark(byte)
+}
+
+// Most words are in small letters already, and so needn't be copied.
+fn Scanner.read_word(edit self) -> Text {
+  word = @read_while(is_word_byte)
+  if word.bytes.any(byte => byte is 'A'..='Z') { word.lower_ascii() } else { word }
 }
 
 // Passes over the rest of an at-rule, up to its braces or its end. Nothing in brackets ends it.
