@@ -83,8 +83,10 @@ Where a rule has a list below it, the list gives today's details.
   Windows-1252 if it isn't valid UTF-8.
 - An .xhtml page is read as XML, so `<script/>` closes itself. One that isn't well formed isn't reported.
 - A link's line is the one on which its tag begins. In a style sheet or a `<style>`, it's the address's own.
+- After r or a change of filter, the chosen file stays chosen if it's still listed.
 - After r, going back passes through the files that were opened, leaving out those that are gone. If
   that puts a file next to itself, it's shown once.
+- A control character in a name, an address, a link's words or the command line never reaches the terminal.
 - Hidden files are listed. A .git folder is one entry, and isn't entered.
 - A symbolic link isn't followed, and is listed under Unread. A link to something below one, or in a
   folder that can't be read, is reported as missing.
@@ -110,10 +112,11 @@ Where a rule has a list below it, the list gives today's details.
   with any port or path, "still points to an old host", even if that host is private.
 
 ## Other rules for the report
+- Its files are in the order of the list.
 - A control character never breaks a line. In a file's path it's a ?, as in the list. Elsewhere it's as
   in the panel: a tab is spaces up to the next multiple of eight columns after the indent, a mark that
   sets the direction of text is left out, and any other is a ?.
 - "Saved" or "Not saved:" stays until I open a file, change the filter, or press r or s.
-- If r couldn't read the folder again, the report has the old results that are still on the screen.
+- If r can't read the folder again, the screen keeps the old results and says so, and s saves those.
 - If the disk fails just as the new report takes the old one's place, the screen may say "Not saved:"
   although the new one is there.
