@@ -83,9 +83,6 @@ pub fn resolve(base: Destination, address: Str) -> Destination {
   // An address that ends in a slash names a folder, and never a file.
   claim if is_plain(address) and address.ends_with("/") and result is :inside(place) {
     place.name.size == 0
-  } by {
-    last = address.size - 1
-    parts_join(address.bytes[..last], '/', [])
   }
 
   claim if result is :elsewhere and base is not :elsewhere { has_scheme_or_host(address) }
